@@ -1,0 +1,52 @@
+// An overlay's file is a tree, in which {"$remove": true} marks a removed key. So that a setting
+// can't be taken for that marker, a key named $remove is written $$remove, $$remove is written
+// $$$remove, and so on. Nothing inside a list is special.
+pub module
+
+import tree { Malformed, Tree, Value }
+import ./overlay { Change, Overlay }
+
+const marker_key = "$remove"
+
+pub fn parse(source: Str) -> Overlay fails Malformed { overlay_of(tree.parse(source)) }
+
+pub fn render(overlay: Overlay) -> Text { tree.render(tree_of(overlay)) }
+
+fn marker() -> Tree { Map.of_pairs([(marker_key, :leaf("true"))]) }
+
+// Whether the key is "remove" with one or more dollar signs before it.
+fn looks_like_marker(key: Str) -> Bool {
+  key.strip_suffix(marker_key) is some(prefix) and prefix.bytes.all(byte => byte == '$')
+}
+
+fn overlay_of(written: Tree) -> Overlay {
+  if written.has(marker_key) {
+    fail Malformed { message: `has a "$remove" that isn't in the form "key": {"$remove": true}` }
+  }
+
+  var overlay = Overlay()
+  for written_key, value in written {
+    key = if looks_like_marker(written_key) { written_key[1..] } else { written_key[..] }
+    overlay[key] = match value {
+      :leaf(leaf) => :set(leaf)
+      :group(inner) if inner == marker() => :remove
+      :group(inner) => :merge(overlay_of(inner))
+    }
+  }
+
+  overlay
+}
+
+fn tree_of(overlay: Overlay) -> Tree {
+  var written = Tree()
+  for key, change in overlay {
+    written_key = if looks_like_marker(key) { "${key}" } else { key }
+    written[written_key] = match change {
+      :remove => :group(marker())
+      :set(leaf) => :leaf(leaf)
+      :merge(inner) => :group(tree_of(inner))
+    }
+  }
+
+  written
+}
