@@ -24,3 +24,27 @@ pub fn apply(base: Tree, overlay: Overlay) -> Tree {
 
   merged
 }
+
+// Returns the smallest overlay that turns `base` into `edited`.
+pub fn derive(base: Tree, edited: Tree) -> Overlay {
+  var overlay = Overlay()
+  for key, _ in base {
+    if not edited.has(key) { overlay[key] = :remove }
+  }
+
+  for key, value in edited {
+    match (base.get(key), value) {
+      (some(:leaf(was)), :leaf(now)) if was == now => {}
+      (_, :leaf(now)) => overlay[key] = :set(now)
+      (some(:group(was)), :group(now)) => {
+        inner = derive(was, now)
+        if not inner.is_empty() { overlay[key] = :merge(inner) }
+      }
+
+      // A new group needs an entry even if it's empty.
+      (_, :group(now)) => overlay[key] = :merge(derive(Tree(), now))
+    }
+  }
+
+  overlay
+}
