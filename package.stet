@@ -3,6 +3,7 @@ stet 55 sha384:26ddffcae810c9e652173bd82c143449b901fbec22662ef3d37be99e9c436ea6b
 // The tree format and the overlays only compute, so they get no grants.
 folder src/tree restricted
 folder src/overlay restricted
+folder src/command trusted
 
 // All that this program may access. If its code needs more, stet check says what to add.
 limits src/main.stet

@@ -41,7 +41,7 @@ fn refuse_repeated_keys(node: json.Node) {
     var seen = Set<Text>()
     for member in members {
       if seen.has(member.name) {
-        fail Malformed { message: "has the key {json.quote(member.name)} twice in one object" }
+        fail Malformed { message: "has the key {render_key(member.name)} twice in one object" }
       }
 
       seen.add(member.name)
@@ -68,6 +68,16 @@ pub fn render(tree: Tree) -> Text {
   write_group(tree, edit compact)
   json.pretty(escape_unsafe(compact)) + "\n"
 }
+
+// Returns the value as JSON on one line, which is safe to print.
+pub fn render_line(value: Value) -> Text {
+  var compact = ""
+  write_value(value, edit compact)
+  escape_unsafe(compact)
+}
+
+// Returns the key in quotes, which is safe to print.
+pub fn render_key(key: Str) -> Text { escape_unsafe(json.quote(key)) }
 
 fn write_value(value: Value, edit out: Text) {
   match value {

@@ -1,0 +1,57 @@
+// What the user is told about their edit.
+import overlay { Overlay }
+import tree { Tree }
+
+const plain_key_bytes = ascii_set_where(c => c is 'a'..='z' | 'A'..='Z' | '0'..='9' | '_' | '-')
+
+// Returns a line for each key that was added (+), changed (~) or deleted (-), in the editor's
+// order.
+internal fn describe_edit(shown: Tree, edited: Tree) -> Text {
+  changes = overlay.derive(shown, edited)
+  if changes.is_empty() { return "No changes.\n" }
+
+  var lines = ""
+  add_lines(edit lines, "", shown, edited, changes)
+  lines
+}
+
+fn add_lines(edit lines: Text, prefix: Str, shown: Tree, edited: Tree, changes: Overlay) {
+  for key in changes.keys().sorted() {
+    path = prefix + path_step(key)
+    if not shown.has(key) {
+      lines.add("+ {path}: {tree.render_line(edited[key])}\n")
+    } else if not edited.has(key) {
+      lines.add("- {path}: {tree.render_line(shown[key])}\n")
+    } else if shown[key] is :group(was)
+        and edited[key] is :group(now)
+        and changes[key] is :merge(inner) {
+      add_lines(edit lines, "{path}.", was, now, inner)
+    } else {
+      lines.add("~ {path}: {tree.render_line(shown[key])} -> {tree.render_line(edited[key])}\n")
+    }
+  }
+}
+
+// Quotes tell the key "a.b" from the key b inside a.
+fn path_step(key: Str) -> Text {
+  is_plain = not key.is_empty() and key.bytes.all(byte => plain_key_bytes.has(byte))
+  if is_plain { key } else { tree.render_key(key) }
+}
+
+// The written overlay lacks any entries of the old one that had no effect. The user can't see those
+// in the editor, so this returns a line that mentions them, or nothing if there were none.
+internal fn describe_dropped(base: Tree, previous: Overlay) -> Text {
+  needed = overlay.derive(base, overlay.apply(base, previous))
+  dropped = count_entries(previous) - count_entries(needed)
+  if dropped == 0 { return "" }
+  "Dropping {dropped.with_noun("overlay entry", "overlay entries")} that had no effect.\n"
+}
+
+fn count_entries(entries: Overlay) -> Int {
+  var count = entries.size
+  for _, change in entries {
+    if change is :merge(inner) { count += count_entries(inner) }
+  }
+
+  count
+}
