@@ -8,3 +8,8 @@ folder src/command trusted
 // All that this program may access. If its code needs more, stet check says what to add.
 limits src/main.stet
   may read args
+  may edit $--overlay, $TMPDIR, /tmp
+  // The editor is whatever VISUAL or EDITOR names.
+  may run anything
+  only src/command/ may use user.any_editor
+  nobody may use other opt-outs

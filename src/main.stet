@@ -1,21 +1,21 @@
+// edit-tree BASE [LOWER...] --overlay FILE
 import cli
+import command
 import io
-import overlay
-import tree
-import overlay/overlay_file
+import system
 
-// Prints a tree of settings, merged with its overlays.
-data Options { base: cli.File, lower: List<cli.File> }
-
-Options is cli.Cli { base as "BASE", lower as "LOWER" }
+fn report(exit_code: u8, message: Str) -> u8 {
+  io.report(exit_code, "edit-tree: {system.unquoted_line(message)}")
+}
 
 fn main() -> u8 {
-  options = cli.read<Options>("edit-tree") catch e { return cli.report(e) }
-  var merged = tree.parse(io.read_text(options.base.path()))
-  for file in options.lower {
-    merged = overlay.apply(merged, overlay_file.parse(io.read_text(file.path())))
+  options = cli.read<command.Options>("edit-tree") catch e { return cli.report(e) }
+  command.run(options) catch failure {
+    return match failure {
+      :not_saved(message) => report(1, message)
+      :not_started(message) => report(2, message)
+    }
   }
 
-  io.write_stdout(tree.render(merged))
   0
 }
