@@ -1,22 +1,27 @@
 // These tests run the real main on a simulated machine.
 import json
-import server/scenarios { CommandResult, read_file, run_command, write_file }
+import tasks
+import server/scenarios {
+  CommandResult, HostProcess, read_file, run_command, set_disk_fault, start_command, wait,
+  write_file,
+}
 
 const base = `{"db": {"host": "a", "port": 1}, "debug": true}`
 const site = `{"db": {"host": "site"}}`
 const edit_machine = "base.json site.json -o machine.json"
 
-// Stands in for the editor. It notes what it was shown, and saves what the test said to type.
+// Stands in for the editor. It notes what it was shown, saves what the test said to type, and stays
+// open for ten seconds.
 fn fake_editor(_name: Str) -> u8 {
-  file = Env.get("APP_FILE") else return 99  // This is how std/user passes the file to sh.
-  {
-    io.save("/tmp/editor/shown", io.read("{file}"))
-    if io.exists("/tmp/editor/typed") { io.save("{file}", io.read("/tmp/editor/typed")) }
-  } catch _ {
-    return 99
-  }
+  play_editor() catch e { panic("the fake editor failed: {e}") }
+}
 
-  0
+fn play_editor() -> u8 {
+  file = Env.get("APP_FILE") else panic("std/user passes the file to sh in this variable")
+  io.save("/tmp/editor/shown", io.read("{file}"))
+  if io.exists("/tmp/editor/typed") { io.save("{file}", io.read("/tmp/editor/typed")) }
+  _ = tasks.sleep(10s)
+  if io.exists("/tmp/editor/fails") { 3 } else { 0 }
 }
 
 fn with_tool(scene: fn()) {
@@ -90,10 +95,94 @@ test "earlier edits stay, unless they're undone or had no effect" with scenarios
   })
 }
 
-test "an edit that doesn't parse writes nothing" with scenarios {
+// Expects that the run failed for this reason, and returns the draft that its message names.
+fn draft_after(result: CommandResult, reason: Str) -> Text? {
+  (message, path) = result.stderr.trim_end().cut_text(". Your draft is kept in ")
+  expect message == "edit-tree: {reason}"
+  expect result.exit_code == 1
+  read_file(try path)
+}
+
+// Starts the command, and returns while its editor is open.
+fn start_editing(arguments: Str) -> HostProcess {
+  process = start_command(arguments)
+  wait(5s)
+  process
+}
+
+fn finish(process: HostProcess) -> CommandResult {
+  exit_code = process.wait_for_exit(1m) else panic("the command didn't end")
+  CommandResult { exit_code, stdout: process.stdout(), stderr: process.stderr() }
+}
+
+test "an edit that doesn't parse is kept, and nothing is written" with scenarios {
+  (typed, problem) = each(
+    (`{"db" 1}`, "must be JSON, but has a syntax error at byte 6"),
+    (`{"db": 1, "db": 2}`, `has the key "db" twice in one object`),
+    ("", "must be JSON, but is empty"),
+  )
+
   with_tool(() => {
-    will_type(`{"db": `)
-    expect run_command(edit_machine).exit_code == 1
+    will_type(typed)
+    expect draft_after(run_command(edit_machine), "the edited tree {problem}") == typed
+    expect read_file("machine.json") is none
+  })
+}
+
+test "a second draft doesn't replace the first" with scenarios {
+  with_tool(() => {
+    will_type("1")
+    first = run_command(edit_machine)
+    will_type("2")
+    second = run_command(edit_machine)
+    reason = "the edited tree must be an object at the top level"
+    expect draft_after(first, reason) == "1"
+    expect draft_after(second, reason) == "2"
+  })
+}
+
+test "if the editor fails, the draft is kept, whether or not it was changed" with scenarios {
+  with_tool(() => {
+    write_file("/tmp/editor/fails", "")
+    reason = "the editor exited with code 3"
+    expect draft_after(run_command(edit_machine), reason) == read_file("/tmp/editor/shown")
+
+    will_type(`{"a": 1}`)
+    expect draft_after(run_command(edit_machine), reason) == `{"a": 1}`
+    expect read_file("machine.json") is none
+  })
+}
+
+test "if the overlay can't be written, the draft is kept" with scenarios {
+  with_tool(() => {
+    will_type(`{"a": 1}`)
+    expect draft_after(
+      run_command("base.json -o nowhere/machine.json"),
+      "can't write the overlay: nowhere/machine.json: no such file or folder",
+    ) == `{"a": 1}`
+  })
+}
+
+test "if the summary can't be shown, the draft is kept, and nothing is written" with scenarios {
+  with_tool(() => {
+    will_type(`{"a": 1}`)
+    process = start_editing(edit_machine)
+    process.close_output()
+    expect draft_after(finish(process), "can't show the summary: standard output: it's closed")
+      == `{"a": 1}`
+    expect read_file("machine.json") is none
+  })
+}
+
+test "a draft that can't be saved is printed" with scenarios {
+  with_tool(() => {
+    will_type(`{"a": 1}`)
+    process = start_editing(edit_machine)
+    set_disk_fault(:full)
+    result = finish(process)
+    expect result.exit_code == 1
+    expect result.stderr.starts_with("\{\"a\": 1}\nedit-tree: can't write the overlay")
+    expect result.stderr.contains("Your draft is printed above")
     expect read_file("machine.json") is none
   })
 }

@@ -2,6 +2,7 @@
 pub module
 
 import cli
+import exec
 import file_changes { Snapshot }
 import io
 import overlay { Overlay }
@@ -9,6 +10,7 @@ import tree { Tree }
 import user
 import overlay/overlay_file
 import overlay/reproduction
+import ./drafts
 import ./layers { BadFile }
 import ./summary
 
@@ -27,6 +29,9 @@ pub Options is cli.Cli {
 // Each case holds the message for the user.
 pub type Failure = not_started(Text) | not_saved(Text)
 
+// Why a saved edit didn't become an overlay.
+data Refusal { reason: Text }
+
 // What the files held when the editor was opened.
 data Session { base: Tree, snapshot: Snapshot, previous: Overlay, shown: Tree }
 
@@ -38,14 +43,33 @@ pub fn run(options: Options) fails Failure {
     })
   }
 
-  outcome = user.any_editor(tree.render(session.shown), io.temp_folder(), ".json") catch e {
+  text = run_editor(tree.render(session.shown))
+  save_edit(options, session, text) catch e {
+    fail Failure.not_saved("{e.reason}. {drafts.keep(text)}")
+  }
+}
+
+// Returns the text that the user saved.
+fn run_editor(text: Str) -> Text {
+  outcome = user.any_editor(text, io.temp_folder(), ".json") catch e {
     fail Failure.not_saved("the editor's file can't be used: {e.unquoted()}")
   }
 
   match outcome {
-    :saved(text) => save_edit(options, session, text)
+    :saved(edited) => edited
     :no_editor => fail Failure.not_started("set VISUAL or EDITOR to your editor")
-    :failed(_) | :draft_left(_, _) => fail Failure.not_saved("the editor failed")
+    :failed(status) => fail Failure.not_saved("{editor_problem(status)}. {drafts.keep(text)}")
+    :draft_left(path, status) =>
+      fail Failure.not_saved("{editor_problem(status)}. {drafts.kept_in(path)}")
+  }
+}
+
+fn editor_problem(status: exec.ExitStatus) -> Text {
+  match status {
+    :exited(code) => "the editor exited with code {code}"
+    :killed(signal) => "the editor was killed by signal {signal}"
+    :not_runnable | :failed(_) => "the editor couldn't be started"
+    :timed_out | :needs_terminal | :too_large | :canceled => "the editor was stopped"
   }
 }
 
@@ -58,17 +82,17 @@ fn start(options: Options) -> Session {
 }
 
 fn save_edit(options: Options, session: Session, text: Str) {
-  edited = tree.parse(text) catch e { fail Failure.not_saved("the edited tree {e.message}") }
+  edited = tree.parse(text) catch e { fail Refusal { reason: "the edited tree {e.message}" } }
   derived = overlay.derive(session.base, edited)
   derived_text = overlay_file.render(derived)
   if not reproduction.passes(session.base, derived_text, text) {
-    fail Failure.not_saved("the derived overlay doesn't read back as the edited tree")
+    fail Refusal { reason: "the derived overlay doesn't read back as the edited tree" }
   }
 
   lines = summary.describe_edit(session.shown, edited)
     + summary.describe_dropped(session.base, session.previous)
   io.write_stdout(lines) catch e {
-    fail Failure.not_saved("can't show the summary: {e.unquoted()}")
+    fail Refusal { reason: "can't show the summary: {e.unquoted()}" }
   }
 
   // A file that's already right keeps its own layout.
@@ -78,7 +102,7 @@ fn save_edit(options: Options, session: Session, text: Str) {
   }
 
   session.snapshot.replace_if_unchanged(options.overlay.path(), derived_text) catch e {
-    fail Failure.not_saved("can't write the overlay: {e.unquoted()}")
+    fail Refusal { reason: "can't write the overlay: {e.unquoted()}" }
   }
 
   io.print_error("Wrote {options.overlay.text()}.")
