@@ -2,8 +2,8 @@
 import json
 import tasks
 import server/scenarios {
-  CommandResult, HostProcess, read_file, run_command, set_disk_fault, start_command, wait,
-  write_file,
+  CommandResult, HostProcess, read_file, run_command, set_disk_fault, start_command,
+  check_all_or_nothing, wait, write_file,
 }
 
 const base = `{"db": {"host": "a", "port": 1}, "debug": true}`
@@ -13,7 +13,7 @@ const edit_machine = "base.json site.json -o machine.json"
 // Stands in for the editor. It notes what it was shown, saves what the test said to type, and stays
 // open for ten seconds.
 fn fake_editor(_name: Str) -> u8 {
-  play_editor() catch e { panic("the fake editor failed: {e}") }
+  play_editor() catch e { io.report(1, "editor: {e}") }  // A simulated disk fault can hit it too.
 }
 
 fn play_editor() -> u8 {
@@ -75,11 +75,11 @@ test "an unchanged tree gives an empty overlay" with scenarios {
   })
 }
 
-test "an overlay that's already right is left alone" with scenarios {
+test "an overlay that's already right keeps its layout" with scenarios {
   with_tool(() => {
     write_file("machine.json", `{ "z": 1, "debug": false }`)
     expect run_command(edit_machine)
-      == CommandResult { stdout: "No changes.\n", stderr: "Left machine.json as it was.\n" }
+      == CommandResult { stdout: "No changes.\n", stderr: "Wrote machine.json.\n" }
     expect read_file("machine.json") == `{ "z": 1, "debug": false }`
   })
 }
@@ -187,6 +187,65 @@ test "a draft that can't be saved is printed" with scenarios {
   })
 }
 
+test "a file that changes during the edit is left as it is, and the draft is kept" with scenarios {
+  (file, contents, reason) = each(
+    ("base.json", `{"debug": false}`, "the base changed while you were editing"),
+    ("site.json", `{}`, "the base changed while you were editing"),
+    ("site.json", "", "a file can no longer be read: site.json must be JSON, but is empty"),
+    ("machine.json", `{"b": 2}`, "machine.json changed while you were editing"),
+  )
+
+  with_tool(() => {
+    write_file("machine.json", `{}`)
+    will_type(`{"a": 1}`)
+    process = start_editing(edit_machine)
+    write_file(file, contents)
+    expect draft_after(finish(process), reason) == `{"a": 1}`
+    expect read_file("machine.json") == if file == "machine.json" { contents } else { `{}` }
+  })
+}
+
+test "of two edits at once, the first to end is written, and the other is kept" with scenarios {
+  with_tool(() => {
+    write_file("empty.json", `{}`)
+    will_type(`{"a": 1}`)
+    first = start_editing("empty.json -o machine.json")
+    will_type(`{"a": 2}`)
+    second = start_editing("empty.json -o machine.json")
+    expect finish(first).exit_code == 0
+    expect draft_after(finish(second), "machine.json changed while you were editing") == `{"a": 2}`
+    expect json_in("machine.json") == `{"a":1}`
+  })
+}
+
+test "an edit that ends while another is being written doesn't overwrite it" with scenarios {
+  with_tool(() => {
+    write_file("empty.json", `{}`)
+    will_type(`{"a": 1}`)
+    first = start_editing("empty.json -o machine.json")
+    will_type(`{"a": 2}`)
+    second = start_command("empty.json -o machine.json")
+    wait(1s)
+    set_disk_fault(:slow(8s))
+    expect finish(first).exit_code == 0
+    expect draft_after(
+      finish(second),
+      "can't write the overlay: machine.json: it has changed since it was read",
+    ) == `{"a": 2}`
+    expect json_in("machine.json") == `{"a":1}`
+  })
+}
+
+test "whatever fails, the overlay is the old one or the new one" with scenarios {
+  with_tool(() => {
+    write_file("machine.json", `{"debug": false}`)
+    will_type(`{"a": 1}`)
+
+    // The fake editor writes this file, and the command does not.
+    check_all_or_nothing(edit_machine, ignored_files: ["/tmp/editor/shown"])
+  })
+}
+
 fn not_started(message: Str) -> CommandResult {
   CommandResult { exit_code: 2, stderr: "edit-tree: {message}\n" }
 }
@@ -203,6 +262,14 @@ test "a file that can't be used is reported before the editor opens" with scenar
     write_file("site.json", [0xff])
     expect run_command(edit_machine) == not_started("site.json: it isn't UTF-8 text")
     expect read_file("/tmp/editor/shown") == ""
+  })
+}
+
+test "the overlay can't also be the base, or a lower overlay" with scenarios {
+  target = each("./base.json", "site.json")
+  with_tool(() => {
+    expect run_command("base.json site.json -o {target}")
+      == not_started("{target} can't be both the overlay and a file below it")
   })
 }
 

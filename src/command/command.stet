@@ -3,7 +3,6 @@ pub module
 
 import cli
 import exec
-import file_changes { Snapshot }
 import io
 import overlay { Overlay }
 import tree { Tree }
@@ -11,7 +10,7 @@ import user
 import overlay/overlay_file
 import overlay/reproduction
 import ./drafts
-import ./layers { BadFile }
+import ./layers { Layers }
 import ./summary
 
 // Opens BASE in your editor, merged with each LOWER overlay in order and then the --overlay. Then
@@ -32,21 +31,17 @@ pub type Failure = not_started(Text) | not_saved(Text)
 // Why a saved edit didn't become an overlay.
 data Refusal { reason: Text }
 
-// What the files held when the editor was opened.
-data Session { base: Tree, snapshot: Snapshot, previous: Overlay, shown: Tree }
-
 pub fn run(options: Options) fails Failure {
-  session = start(options) catch e {
-    fail Failure.not_started(match e {
-      BadFile(bad) => bad.message
-      io.Error(reason) => reason.unquoted()
-    })
-  }
-
-  text = run_editor(tree.render(session.shown))
-  save_edit(options, session, text) catch e {
+  opened = read_layers(options) catch e { fail Failure.not_started(e.message) }
+  shown = overlay.apply(opened.base, opened.overlay)
+  text = run_editor(tree.render(shown))
+  save_edit(options, opened, shown, text) catch e {
     fail Failure.not_saved("{e.reason}. {drafts.keep(text)}")
   }
+}
+
+fn read_layers(options: Options) -> Layers {
+  layers.read(options.base, options.lower, options.overlay)
 }
 
 // Returns the text that the user saved.
@@ -73,37 +68,48 @@ fn editor_problem(status: exec.ExitStatus) -> Text {
   }
 }
 
-fn start(options: Options) -> Session {
-  base = layers.read_base(options.base, options.lower)
-  snapshot = file_changes.snapshot(options.overlay.path())
-  previous = layers.overlay_in(snapshot, options.overlay.path())
-  shown = overlay.apply(base, previous)
-  Session { base, snapshot, previous, shown }
-}
-
-fn save_edit(options: Options, session: Session, text: Str) {
+fn save_edit(options: Options, opened: Layers, shown: Tree, text: Str) {
   edited = tree.parse(text) catch e { fail Refusal { reason: "the edited tree {e.message}" } }
-  derived = overlay.derive(session.base, edited)
-  derived_text = overlay_file.render(derived)
-  if not reproduction.passes(session.base, derived_text, text) {
+  derived_text = text_for(overlay.derive(opened.base, edited), opened)
+  if not reproduction.passes(opened.base, derived_text, text) {
     fail Refusal { reason: "the derived overlay doesn't read back as the edited tree" }
   }
 
-  lines = summary.describe_edit(session.shown, edited)
-    + summary.describe_dropped(session.base, session.previous)
+  refuse_if_files_changed(options, opened)
+  lines =
+    summary.describe_edit(shown, edited) + summary.describe_dropped(opened.base, opened.overlay)
   io.write_stdout(lines) catch e {
     fail Refusal { reason: "can't show the summary: {e.unquoted()}" }
   }
 
-  // A file that's already right keeps its own layout.
-  if session.snapshot.bytes is not none and derived == session.previous {
-    io.print_error("Left {options.overlay.text()} as it was.")
-    return
-  }
-
-  session.snapshot.replace_if_unchanged(options.overlay.path(), derived_text) catch e {
+  opened.overlay_snapshot.replace_if_unchanged(options.overlay.path(), derived_text) catch e {
     fail Refusal { reason: "can't write the overlay: {e.unquoted()}" }
   }
 
   io.print_error("Wrote {options.overlay.text()}.")
+}
+
+// A file that's already right keeps its own layout. It's still written, because the run that last
+// wrote it may have failed before it reached the disk.
+fn text_for(derived: Overlay, opened: Layers) -> Text {
+  if derived == opened.overlay and opened.overlay_snapshot.bytes is some(bytes) {
+    return bytes.utf8() else panic("the overlay was parsed from these bytes")
+  }
+
+  overlay_file.render(derived)
+}
+
+// An editor may stay open for hours, and the edit only makes sense beside the files that it showed.
+fn refuse_if_files_changed(options: Options, opened: Layers) {
+  now = read_layers(options) catch e {
+    fail Refusal { reason: "a file can no longer be read: {e.message}" }
+  }
+
+  if now.base != opened.base {
+    fail Refusal { reason: "the base changed while you were editing" }
+  }
+
+  if now.overlay_snapshot.bytes != opened.overlay_snapshot.bytes {
+    fail Refusal { reason: "{options.overlay.text()} changed while you were editing" }
+  }
 }

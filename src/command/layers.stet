@@ -6,26 +6,42 @@ import overlay { Overlay }
 import tree { Malformed, Tree }
 import overlay/overlay_file
 
+// What the files held at one time. `base` is the base file merged with the lower overlays, and
+// `overlay` is the one to write, which is empty if its file doesn't exist yet.
+internal data Layers { base: Tree, overlay: Overlay, overlay_snapshot: Snapshot }
+
 internal data BadFile { message: Text }
 
-// Returns the tree that's below the overlay being edited.
-internal fn read_base(base: cli.File, lower: [cli.File]) -> Tree {
-  var merged = parse_file(base.path(), io.read(base.path()), tree.parse)
+internal fn read(base: cli.File, lower: [cli.File], top: cli.File) -> Layers fails BadFile {
+  read_files(base, lower, top) catch io.Error(e) { fail BadFile { message: e.unquoted() } }
+}
+
+fn read_files(base_file: cli.File, lower: [cli.File], top: cli.File) -> Layers {
+  var base = parse_file(base_file, read_below(base_file, top), tree.parse)
   for file in lower {
-    merged =
-      overlay.apply(merged, parse_file(file.path(), io.read(file.path()), overlay_file.parse))
+    base = overlay.apply(base, parse_file(file, read_below(file, top), overlay_file.parse))
   }
 
-  merged
+  snapshot = file_changes.snapshot(top.path())
+  top_overlay = if snapshot.bytes is some(bytes) {
+    parse_file(top, bytes, overlay_file.parse)
+  } else {
+    Overlay()
+  }
+
+  Layers { base, overlay: top_overlay, overlay_snapshot: snapshot }
 }
 
-// An overlay that doesn't exist yet is empty.
-internal fn overlay_in(snapshot: Snapshot, path: Path) -> Overlay {
-  bytes = snapshot.bytes else return Overlay()
-  parse_file(path, bytes, overlay_file.parse)
+// If `file` were the top overlay too, writing that would change the base that it was derived for.
+fn read_below(file: cli.File, top: cli.File) -> List<u8> {
+  if io.is_same_file(file.path(), top.path()) {
+    fail BadFile { message: "{top.text()} can't be both the overlay and a file below it" }
+  }
+
+  io.read(file.path())
 }
 
-fn parse_file<T: Owned>(path: Path, bytes: [u8], parse: fn(Str) -> T fails Malformed) -> T {
-  text = bytes.utf8() else fail io.error(path, :not_utf8)
-  parse(text) catch e { fail BadFile { message: "{path.display()} {e.message}" } }
+fn parse_file<T: Owned>(file: cli.File, bytes: [u8], parse: fn(Str) -> T fails Malformed) -> T {
+  text = bytes.utf8() else fail io.error(file.path(), :not_utf8)
+  parse(text) catch e { fail BadFile { message: "{file.text()} {e.message}" } }
 }
