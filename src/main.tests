@@ -129,6 +129,22 @@ test "an edit that doesn't parse is kept, and nothing is written" with scenarios
   })
 }
 
+test "an edit that was saved as Latin-1 is refused" with scenarios {
+  with_tool(() => {
+    will_type(concat([`{"a": "caf`, [0xe9], `"}`]))
+    reason = `the edited tree wasn't saved as UTF-8 (if you mean U+FFFD, write \ufffd)`
+    expect draft_after(run_command(edit_machine), reason) == "\{\"a\": \"caf\u{fffd}\"}"
+    expect read_file("machine.json") is none
+  })
+}
+
+test "a U+FFFD that's already in the base isn't taken for that" with scenarios {
+  with_tool(() => {
+    write_file("base.json", "\{\"a\": \"\u{fffd}\"}")
+    expect run_command(edit_machine).stdout == "No changes.\n"
+  })
+}
+
 test "a second draft doesn't replace the first" with scenarios {
   with_tool(() => {
     will_type("1")

@@ -69,7 +69,7 @@ fn editor_problem(status: exec.ExitStatus) -> Text {
 }
 
 fn save_edit(options: Options, opened: Layers, shown: Tree, text: Str) {
-  edited = tree.parse(text) catch e { fail Refusal { reason: "the edited tree {e.message}" } }
+  edited = parse_edit(text)
   derived_text = text_for(overlay.derive(opened.base, edited), opened)
   if not reproduction.passes(opened.base, derived_text, text) {
     fail Refusal { reason: "the derived overlay doesn't read back as the edited tree" }
@@ -87,6 +87,16 @@ fn save_edit(options: Options, opened: Layers, shown: Tree, text: Str) {
   }
 
   io.print_error("Wrote {options.overlay.text()}.")
+}
+
+fn parse_edit(text: Str) -> Tree {
+  if text.contains(tree.replacement_character) {
+    fail Refusal {
+      reason: `the edited tree wasn't saved as UTF-8 (if you mean U+FFFD, write \ufffd)`,
+    }
+  }
+
+  tree.parse(text) catch e { fail Refusal { reason: "the edited tree {e.message}" } }
 }
 
 // A file that's already right keeps its own layout. It's still written, because the run that last

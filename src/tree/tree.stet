@@ -17,6 +17,10 @@ pub data Malformed { message: Text }
 // This is as deep as the JSON library can read.
 const max_levels = 10_000
 
+// What a byte that isn't UTF-8 turns into when it's read as text. `render` always escapes it, so if
+// it appears in text that was rendered and then edited, a character has been lost.
+pub const replacement_character = "\u{fffd}"
+
 pub fn parse(source: Str) -> Tree fails Malformed {
   // The library would refuse a repeated key without saying which it is.
   options = json.Options { max_depth: max_levels, allow_duplicates: true }
@@ -105,7 +109,7 @@ fn escape_unsafe(compact: Str) -> Text {
     if char.is_unsafe_to_print() { escaped.add(escape(char)) } else { escaped.push_char(char) }
   }
 
-  escaped
+  escaped.replace(replacement_character, `\ufffd`)
 }
 
 fn escape(char: Char) -> Text {
