@@ -1,8 +1,28 @@
 // edit-tree BASE [LOWER...] --overlay FILE
 import cli
 import command
+import file_changes
 import io
 import system
+import user
+import overlay/reproduction
+
+// An overlay is only written if those very bytes passed the check against what the editor saved.
+claim before file_changes.Snapshot.replace_if_unchanged(_, _, bytes, _) {
+  any user.any_editor(_, _, _) returned outcome {
+    any reproduction.passes(_, overlay_text, edited_text) returned passed {
+      passed and bytes == overlay_text.bytes and outcome is :saved(text) and text == edited_text
+    }
+  }
+}
+
+// The only other files that it writes are the editor's and the drafts.
+claim never uses files except [
+  files.read,
+  file_changes.Snapshot.replace_if_unchanged,
+  user.any_editor,
+  io.save_private,
+]
 
 fn report(exit_code: u8, message: Str) -> u8 {
   io.report(exit_code, "edit-tree: {system.unquoted_line(message)}")

@@ -3,6 +3,7 @@ pub module
 
 import cli
 import exec
+import file_changes
 import io
 import overlay { Overlay }
 import tree { Tree }
@@ -32,6 +33,11 @@ pub type Failure = not_started(Text) | not_saved(Text)
 data Refusal { reason: Text }
 
 pub fn run(options: Options) fails Failure {
+  // What the user saved either becomes an overlay, or is handed over to be kept.
+  claim after user.any_editor(_, _, _) returned :saved(edited) {
+    file_changes.Snapshot.replace_if_unchanged returned _ or drafts.keep(edited) called
+  }
+
   opened = read_layers(options) catch e { fail Failure.not_started(e.message) }
   shown = overlay.apply(opened.base, opened.overlay)
   text = run_editor(tree.render(shown))

@@ -8,6 +8,10 @@ import ./overlay_file
 
 // Whether both texts parse, and the overlay turns the base into the edited tree.
 pub fn passes(base: Tree, overlay_text: Str, edited_text: Str) -> Bool {
+  claim if result {
+    overlay.apply(base, overlay_file.parse(overlay_text)) == tree.parse(edited_text)
+  }
+
   edited = tree.parse(edited_text) catch _ { return false }
   written = overlay_file.parse(overlay_text) catch _ { return false }
   overlay.apply(base, written) == edited
