@@ -1,0 +1,59 @@
+#!/bin/sh
+# Runs the built program with real commands as its editor.
+set -eu
+unset VISUAL
+mkdir drafts
+export TMPDIR="$PWD/drafts"
+
+# edit EXIT_CODE EDITOR: edits machine.json, and leaves what was printed in the files out and err.
+edit() {
+  code=0
+  EDITOR=$2 "$PROGRAM" base.json site.json -o machine.json > out 2> err || code=$?
+  [ "$code" = "$1" ] || { echo "$2: expected exit code $1, but got $code: $(cat err)"; exit 1; }
+}
+
+expect_overlay() {
+  [ "$(tr -d ' \n' < machine.json)" = "$1" ] || { echo "expected $1: $(cat machine.json)"; exit 1; }
+}
+
+draft_path() { sed -n 's/.*Your draft is kept in //p' err; }
+
+echo '{"db": {"host": "localhost", "port": 5432}, "debug": true}' > base.json
+echo '{"db": {"host": "db.paris"}}' > site.json
+
+# An edit is written, and no temporary file is left.
+echo '{"db": {"host": "db.paris", "port": 6432}, "tags": ["gpu"]}' > edited.json
+edit 0 'cp edited.json'
+printf '%s\n' '~ db.port: 5432 -> 6432' '- debug: true' '+ tags: ["gpu"]' | diff - out
+written='{"db":{"port":6432},"debug":{"$remove":true},"tags":["gpu"]}'
+expect_overlay "$written"
+[ -z "$(ls -A drafts)" ]
+
+# An editor that's missing, that fails after a save, or that's killed leaves a draft.
+edit 1 no-such-editor
+grep -q 6432 "$(draft_path)"
+for ending in 'exit 1' 'kill -9 $$'; do
+  printf '%s\n' 'echo "{}" > "$1"' "$ending" > editor.sh
+  edit 1 'sh editor.sh'
+  [ "$(cat "$(draft_path)")" = '{}' ]
+done
+expect_overlay "$written"
+
+# An edit that doesn't parse is kept privately, and can be mended and used.
+echo '{"db": {"host": "db.paris", "port": 5432}, "debug": false,}' > edited.json
+edit 1 'cp edited.json'
+expect_overlay "$written"
+draft=$(draft_path)
+cmp edited.json "$draft"
+ls -l "$draft" | grep -q '^-rw-------'
+sed 's/,}/}/' edited.json > "$draft"
+edit 0 "cp $draft"
+expect_overlay '{"debug":false}'
+
+# A link doesn't get the base overwritten.
+rm machine.json
+ln -s base.json machine.json
+edit 2 true
+grep -q "can't be both" err
+
+"$PROGRAM" --help | grep -q -- '--overlay FILE'

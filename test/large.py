@@ -1,0 +1,50 @@
+#!/usr/bin/env python3
+"""Runs the built program on a wide tree, and on the deepest that it can read."""
+import json
+import os
+import subprocess
+from pathlib import Path
+
+MARKER = {"$remove": True}
+MAX_LEVELS = 10_000
+
+
+def edit(base, edited):
+    Path("base.json").write_text(base)
+    Path("edited.json").write_text(edited)
+    Path("overlay.json").unlink(missing_ok=True)
+    return subprocess.run(
+        [os.environ["PROGRAM"], "base.json", "-o", "overlay.json"],
+        env={**os.environ, "VISUAL": "cp edited.json", "TMPDIR": os.getcwd()},
+        capture_output=True,
+        text=True,
+        timeout=60,
+    )
+
+
+def nested(levels, innermost):
+    return '{"a":' * (levels - 1) + innermost + "}" * (levels - 1)
+
+
+# A third of the keys stay, a third change and a third are deleted.
+numbers = range(300_000)
+base = {f"k{n}": {"id": n, "list": [n, 0]} for n in numbers}
+edited = {f"k{n}": {"id": n, "list": [0, n] if n % 3 else [n, 0]} for n in numbers if n % 3 < 2}
+expected = {f"k{n}": MARKER if n % 3 == 2 else {"list": [0, n]} for n in numbers if n % 3}
+result = edit(json.dumps(base), json.dumps(edited))
+assert result.returncode == 0, result.stderr
+assert json.loads(Path("overlay.json").read_text()) == expected
+assert len(result.stdout.splitlines()) == len(expected)
+
+deepest = nested(MAX_LEVELS, '{"x":1,"y":1}')
+result = edit(deepest, nested(MAX_LEVELS, '{"x":2,"y":1}'))
+assert result.returncode == 0, result.stderr
+assert "".join(Path("overlay.json").read_text().split()) == nested(MAX_LEVELS, '{"x":2}')
+
+# A marker takes one more level than its key, so this overlay couldn't be read back.
+result = edit(deepest, nested(MAX_LEVELS, '{"x":1}'))
+assert result.returncode == 1 and "doesn't read back" in result.stderr, result.stderr
+assert not Path("overlay.json").exists()
+
+result = edit("{}", nested(MAX_LEVELS + 1, "{}"))
+assert result.returncode == 1 and "Your draft is kept" in result.stderr, result.stderr
