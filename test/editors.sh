@@ -2,6 +2,7 @@
 # Runs the built program with real commands as its editor.
 set -eu
 unset VISUAL
+umask 022
 mkdir drafts
 export TMPDIR="$PWD/drafts"
 
@@ -21,13 +22,14 @@ draft_path() { sed -n 's/.*Your draft is kept in //p' err; }
 echo '{"db": {"host": "localhost", "port": 5432}, "debug": true}' > base.json
 echo '{"db": {"host": "db.paris"}}' > site.json
 
-# An edit is written, and no temporary file is left.
+# An edit is written for the team to read, and no temporary file is left.
 echo '{"db": {"host": "db.paris", "port": 6432}, "tags": ["gpu"]}' > edited.json
 edit 0 'cp edited.json'
 printf '%s\n' '~ db.port: 5432 -> 6432' '- debug: true' '+ tags: ["gpu"]' | diff - out
 written='{"db":{"port":6432},"debug":{"$remove":true},"tags":["gpu"]}'
 expect_overlay "$written"
 [ -z "$(ls -A drafts)" ]
+ls -l machine.json | grep -q '^-rw-r--r--'
 
 # An editor that's missing, that fails after a save, or that's killed leaves a draft.
 edit 1 no-such-editor
@@ -47,8 +49,12 @@ draft=$(draft_path)
 cmp edited.json "$draft"
 ls -l "$draft" | grep -q '^-rw-------'
 sed 's/,}/}/' edited.json > "$draft"
+chmod 600 machine.json
 edit 0 "cp $draft"
 expect_overlay '{"debug":false}'
+
+# A private overlay stays private.
+ls -l machine.json | grep -q '^-rw-------'
 
 # A link doesn't get the base overwritten.
 rm machine.json

@@ -26,6 +26,9 @@ pub Options is cli.Cli {
   base as "BASE", lower as "LOWER", overlay as "-o --overlay FILE"
 }
 
+// Overlays are shared with a team, so only the user's umask limits who can read a new one.
+const new_overlay_mode = 0o666
+
 // Each case holds the message for the user.
 pub type Failure = not_started(Text) | not_saved(Text)
 
@@ -88,7 +91,11 @@ fn save_edit(options: Options, opened: Layers, shown: Tree, text: Str) {
     fail Refusal { reason: "can't show the summary: {e.unquoted()}" }
   }
 
-  opened.overlay_snapshot.replace_if_unchanged(options.overlay.path(), derived_text) catch e {
+  opened.overlay_snapshot.replace_if_unchanged(
+    options.overlay.path(),
+    derived_text,
+    new_overlay_mode,
+  ) catch e {
     fail Refusal { reason: "can't write the overlay: {e.unquoted()}" }
   }
 
