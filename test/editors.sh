@@ -62,4 +62,10 @@ ln -s base.json machine.json
 edit 2 true
 grep -q "can't be both" err
 
+# A pipe is refused before the user has spent time on an edit.
+rm machine.json base.json
+mkfifo base.json
+edit 2 true
+grep -q "base.json isn't a regular file" err
+
 "$PROGRAM" --help | grep -q -- '--overlay FILE'

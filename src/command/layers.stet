@@ -32,8 +32,13 @@ fn read_files(base_file: cli.File, lower: [cli.File], top: cli.File) -> Layers {
   Layers { base, overlay: top_overlay, overlay_snapshot: snapshot }
 }
 
-// If `file` were the top overlay too, writing that would change the base that it was derived for.
 fn read_below(file: cli.File, top: cli.File) -> List<u8> {
+  // It's read again after the edit, when a pipe would be empty.
+  if io.stat(file.path()) is some(found) and found.kind != :file {
+    fail BadFile { message: "{file.text()} isn't a regular file" }
+  }
+
+  // Writing the overlay would change the base that it was derived for.
   if io.is_same_file(file.path(), top.path()) {
     fail BadFile { message: "{top.text()} can't be both the overlay and a file below it" }
   }
