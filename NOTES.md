@@ -18,3 +18,20 @@
 4. No overlay is written unless my edit parsed and the reproduction check passed.
 5. My edit isn't lost. If it can't become an overlay, it's kept as a draft, and I'm told where.
 6. Only the overlay that I named is changed, and never over a change that somebody made while I edited.
+
+## Other rules
+- Keys are shown and written in sorted order. An overlay that's already right keeps its layout.
+- A number keeps its spelling, so changing `1` to `1.0` is a change.
+- The summary compares the tree you saved with the one you were shown. It also counts the entries that
+  are dropped from the overlay for having no effect, which happens even if you change nothing.
+- An empty overlay is written as `{}`, and its file isn't removed.
+- JSON is strict: no comments, trailing commas, repeated keys or halves of surrogate pairs. The JSON
+  library reads up to 10,000 levels and 1 GiB, and a removal marker counts as a level.
+- An edit with a raw U+FFFD is refused, as a sign that it wasn't saved as UTF-8. Its draft has U+FFFD
+  in place of each bad byte. To mean that character, write `\ufffd`, which is how it's shown.
+- Drafts go in `$TMPDIR`, or else /tmp, where only you can read them, and are never removed by this
+  command. One that can't be saved is printed on standard error.
+- If the base, a lower overlay or the overlay changes while the editor is open, or the summary can't
+  be printed, nothing is written and the draft is kept.
+- The base and the lower overlays have to be regular files, and none may be the overlay being written.
+- A new overlay's permissions follow your umask, and an existing one keeps its own.
