@@ -51,8 +51,8 @@ For any run of the command:
 - An overlay is written only if the editor's text parsed, and the very bytes that are written passed
   the reproduction check. That check runs every time: it reads the overlay's text back, applies it
   and compares the result with the edit.
-- When the editor succeeds, the text that you saved either becomes an overlay, or is passed to the
-  code that keeps drafts.
+- Once the editor has succeeded and its file has been read, the text that you saved either becomes an
+  overlay, or is passed to the code that keeps drafts.
 
 ## What's only tested
 - Reading and writing JSON and removal markers, including that two spellings of a value are equal.
