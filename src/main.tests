@@ -5,6 +5,7 @@ import server/scenarios {
   CommandResult, HostProcess, read_file, run_command, set_disk_fault, start_command,
   check_all_or_nothing, wait, write_file,
 }
+import ./model { Entries, Puts }
 
 const base = `{"db": {"host": "a", "port": 1}, "debug": true}`
 const site = `{"db": {"host": "site"}}`
@@ -293,5 +294,77 @@ test "with no editor set, it says how to choose one" with scenarios {
   scenarios.run(main, autostart: false, files: [("base.json", base)], () => {
     expect run_command("base.json -o machine.json")
       == not_started("set VISUAL or EDITOR to your editor")
+  })
+}
+
+type LowerOverlays = List<Puts> where it.size <= 3
+
+// What the overlay's file holds at first. A tidy overlay has no entry without an effect.
+type Existing = missing | tidy(Puts) | untidy(Puts)
+
+// What the user does in the editor.
+type Edit = nothing | restore_base | change(Puts) | replace_all(Puts)
+
+// Writes the base and the lower overlays, and returns their names and the tree that they make.
+fn write_stack(base_puts: Puts, lower: LowerOverlays) -> (List<Text>, Entries) {
+  var names: List<Text> = ["base.json"], stacked = model.tree_from(base_puts)
+  write_file("base.json", model.tree_json(stacked))
+  for index, puts in lower {
+    name = "lower-{index}.json"
+    write_file(name, model.overlay_json(model.overlay_from(puts)))
+    stacked = model.merged(stacked, model.overlay_from(puts))
+    names.push(name)
+  }
+
+  (names, stacked)
+}
+
+test "for any files and any edit, it shows, prints and writes what the model does" (
+  base_puts: Puts,
+  lower: LowerOverlays,
+  existing: Existing,
+  action: Edit,
+) with scenarios {
+  with_tool(() => {
+    (names, below) = write_stack(base_puts, lower)
+    inputs = names.map(name => read_file(name))
+    previous = match existing {
+      :missing => Entries()
+      :tidy(puts) => model.smallest_overlay(below, model.merged(below, model.overlay_from(puts)))
+      :untidy(puts) => model.overlay_from(puts)
+    }
+
+    if existing is not :missing { write_file("machine.json", model.overlay_json(previous)) }
+    shown = model.merged(below, previous)
+    edited = match action {
+      :nothing => shown
+      :restore_base => below
+      :change(puts) => model.merged(shown, model.overlay_from(puts))
+      :replace_all(puts) => model.tree_from(puts)
+    }
+
+    if action is not :nothing { will_type(model.tree_json(edited)) }
+    expect run_command("{names.join(" ")} -o machine.json") == CommandResult {
+      stdout: model.summary(below, previous, edited),
+      stderr: "Wrote machine.json.\n",
+    }
+
+    expected = model.smallest_overlay(below, edited)
+    expect json_in("/tmp/editor/shown") == model.tree_json(shown)
+    expect json_in("machine.json") == model.overlay_json(expected)
+    expect names.map(name => read_file(name)) == inputs
+    if existing is not :missing and expected == previous {
+      expect read_file("machine.json") == model.overlay_json(previous)
+    }
+
+    // The rules themselves, in case the model's overlay is wrong too.
+    expect model.merged(below, expected) == edited
+    expect expected.is_empty() == (edited == below)
+    for path, _ in expected {
+      expect model.merged(
+        below,
+        expected.filter((other, _) => other.first_items(path.size) != path),
+      ) != edited
+    }
   })
 }

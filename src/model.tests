@@ -1,0 +1,123 @@
+// A slow model of the whole command, written from SPEC.md and README.md. It calls none of the
+// program's code, and where that nests maps, this lists each key by its whole path.
+
+// With so few keys and leaves, drawn trees often overlap. These are in sorted order.
+pub table Key    | in_tree: Str | in_overlay: Str | in_summary: Str {
+  escaped_marker | `"$$remove"` | `"$$$remove"`   | `"$$remove"`
+  marker         | `"$remove"`  | `"$$remove"`    | `"$remove"`
+  plain          | `"a"`        | `"a"`           | `a`
+  dotted         | `"a.a"`      | `"a.a"`         | `"a.a"`
+}
+
+pub table Leaf   | text: Str {
+  null           | "null"
+  yes            | "true"
+  list           | "[1,2]"
+  reversed_list  | "[2,1]"
+  marker_in_list | `[{"$remove":true}]`
+}
+
+// A tree or an overlay has an entry for each key at any depth, and only an overlay has removals.
+pub type Entry = group | leaf(Leaf) | removal
+pub type Entries = Map<List<Key>, Entry>
+
+// What a test draws: entries to put in one after another, at up to three levels.
+pub data Put { above: Above, key: Key, entry: Entry }
+pub type Above = List<Key> where it.size <= 2
+pub type Puts = List<Put> where it.size <= 8
+
+pub fn overlay_from(puts: [Put]) -> Entries {
+  var overlay = Entries()
+  for put in puts {
+    path = put.above + [put.key]
+    overlay.retain((other, _) => not is_at_or_below(other, path))
+    for depth in 1..path.size { overlay[copy path[..depth]] = :group }
+    overlay[path] = put.entry
+  }
+
+  overlay
+}
+
+pub fn tree_from(puts: [Put]) -> Entries { merged(Entries(), overlay_from(puts)) }
+
+fn is_at_or_below(path: [Key], top: [Key]) -> Bool { path.first_items(top.size) == top }
+
+fn has_group_above(tree: Entries, path: [Key]) -> Bool {
+  path.size == 1 or tree.get(path[..path.size - 1]) == :group
+}
+
+pub fn merged(tree: Entries, overlay: Entries) -> Entries {
+  var result = tree.filter(
+    (path, _) => not overlay.any((top, entry) => entry != :group and is_at_or_below(path, top))
+  )
+  for path, entry in overlay {
+    if entry != :removal { result[path] = entry }
+  }
+
+  result
+}
+
+// The paths at which two trees differ, in sorted order.
+fn differences(first: Entries, second: Entries) -> List<List<Key>> {
+  var paths = first.keys()
+  for path, _ in second { paths.push_unique(path) }
+  paths.retain(path => first.get(path) != second.get(path))
+  paths.sorted_by(path => path.map(key => Int(key)))
+}
+
+pub fn smallest_overlay(base: Entries, edited: Entries) -> Entries {
+  var overlay = Entries()
+  for path in differences(base, edited) {
+    if not has_group_above(edited, path) { continue }
+    for depth in 1..path.size { overlay[copy path[..depth]] = :group }
+    overlay[path] = edited.get(path) else :removal
+  }
+
+  overlay
+}
+
+// These two return JSON with no spaces and sorted keys.
+pub fn tree_json(tree: Entries) -> Text { json_at(tree, [], is_overlay: false) }
+pub fn overlay_json(overlay: Entries) -> Text { json_at(overlay, [], is_overlay: true) }
+
+fn json_at(entries: Entries, path: [Key], is_overlay: Bool) -> Text {
+  match entries.get(path) {
+    some(:leaf(leaf)) => return leaf.text
+    some(:removal) => return `{"$remove":true}`
+    some(:group) | none => {}
+  }
+
+  var members = List<Text>()
+  for key in Key.all {
+    name = if is_overlay { key.in_overlay } else { key.in_tree }
+    inner = path + [key]
+    if entries.has(inner) { members.push("{name}:{json_at(entries, inner, is_overlay)}") }
+  }
+
+  "\{{members.join(",")}}"
+}
+
+// What the command prints, given the overlay that it started with.
+pub fn summary(base: Entries, previous: Entries, edited: Entries) -> Text {
+  shown = merged(base, previous)
+  var lines = ""
+  for path in differences(shown, edited) {
+    if not has_group_above(shown, path) or not has_group_above(edited, path) { continue }
+    name = path.map(key => key.in_summary).join(".")
+    was = json_at(shown, path, is_overlay: false)
+    now = json_at(edited, path, is_overlay: false)
+    lines += match (shown.has(path), edited.has(path)) {
+      (false, _) => "+ {name}: {now}\n"
+      (_, false) => "- {name}: {was}\n"
+      else => "~ {name}: {was} -> {now}\n"
+    }
+  }
+
+  if lines.is_empty() { lines = "No changes.\n" }
+
+  match previous.size - smallest_overlay(base, shown).size {
+    0 => lines
+    1 => lines + "Dropping 1 overlay entry that had no effect.\n"
+    count => lines + "Dropping {count} overlay entries that had no effect.\n"
+  }
+}
