@@ -33,5 +33,7 @@
   command. One that can't be saved is printed on standard error.
 - If the base, a lower overlay or the overlay changes while the editor is open, or the summary can't
   be printed, nothing is written and the draft is kept.
+- Ctrl-\ is treated like Ctrl-C. A signal waits for the tree that's being parsed or checked, and
+  sending it again doesn't hurry that. Rule 5 holds within the two limits that README.md gives.
 - The base and the lower overlays have to be regular files, and none may be the overlay being written.
 - A new overlay's permissions follow your umask, and an existing one keeps its own.

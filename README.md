@@ -34,6 +34,14 @@ draft. Mend the draft, and run the same command with `VISUAL="cp DRAFT"` to use 
 It exits with 0 if the overlay was written, with 1 if the edit wasn't saved, and with 2 for a wrong
 command line, a file that it can't use or no editor.
 
+While the editor is open, Ctrl-C is the editor's to handle. SIGTERM or SIGHUP stops the editor, and
+once it has closed, those or Ctrl-C stop the command. It first keeps your draft and says where,
+unless it has already written the overlay, and then it ends by that signal. There are two limits:
+- If the terminal has gone, you can't be told. Look for the newest `*draft*.json` in `$TMPDIR`, or
+  else /tmp. It's there too if the command is killed outright while the editor is open.
+- Between the editor's closing and the write, your edit is only in memory, so `kill -9`, a power cut
+  or running out of memory loses it. That's a moment for most trees, and seconds for a huge one.
+
 ## The files
 The base and the overlays are JSON objects. An overlay's objects are merged key by key, and any other
 value, such as a list or `null`, replaces what's below it. `{"$remove": true}` removes a key. If a

@@ -5,6 +5,7 @@ import file_changes
 import io
 import system
 import user
+import command/stopping
 import overlay/reproduction
 
 // An overlay is only written if those very bytes passed the check against what the editor saved.
@@ -28,8 +29,7 @@ fn report(exit_code: u8, message: Str) -> u8 {
   io.report(exit_code, "edit-tree: {system.unquoted_line(message)}")
 }
 
-fn main() -> u8 {
-  options = cli.read<command.Options>("edit-tree") catch e { return cli.report(e) }
+fn run_and_report(options: command.Options) -> u8 {
   command.run(options) catch failure {
     return match failure {
       :not_saved(message) => report(1, message)
@@ -38,4 +38,9 @@ fn main() -> u8 {
   }
 
   0
+}
+
+fn main() -> u8 {
+  options = cli.read<command.Options>("edit-tree") catch e { return cli.report(e) }
+  stopping.cancel_on_signal(() => run_and_report(options))
 }

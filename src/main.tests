@@ -1,6 +1,7 @@
 // These tests run the real main on a simulated machine.
 import json
 import tasks
+import unix
 import server/scenarios {
   CommandResult, HostProcess, read_file, run_command, set_disk_fault, start_command,
   check_all_or_nothing, wait, write_file,
@@ -97,10 +98,10 @@ test "earlier edits stay, unless they're undone or had no effect" with scenarios
 }
 
 // Expects that the run failed for this reason, and returns the draft that its message names.
-fn draft_after(result: CommandResult, reason: Str) -> Text? {
+fn draft_after(result: CommandResult, reason: Str, exit_code: Int = 1) -> Text? {
   (message, path) = result.stderr.trim_end().cut_text(". Your draft is kept in ")
   expect message == "edit-tree: {reason}"
-  expect result.exit_code == 1
+  expect result.exit_code == exit_code
   read_file(try path)
 }
 
@@ -167,6 +168,51 @@ test "if the editor fails, the draft is kept, whether or not it was changed" wit
     will_type(`{"a": 1}`)
     expect draft_after(run_command(edit_machine), reason) == `{"a": 1}`
     expect read_file("machine.json") is none
+  })
+}
+
+test "a signal stops the editor, and the draft is kept, changed or not" with scenarios {
+  signal = each(unix.SignalKind.term, :hup)
+  is_changed = each(true, false)
+  with_tool(() => {
+    if is_changed { will_type(`{"a": 1}`) }
+    process = start_editing(edit_machine)
+    process.signal(signal)
+    expect draft_after(finish(process), "the editor was stopped", signal.exit_code())
+      == if is_changed { `{"a": 1}` } else { read_file("/tmp/editor/shown") }
+    expect read_file("machine.json") is none
+  })
+}
+
+// Sends the signal twice, starting this long after the editor has closed. The disk takes a second
+// to sync the new overlay, and then another to sync the name that it was given.
+fn interrupt_saving(signal: unix.SignalKind, delay: Duration) -> CommandResult {
+  write_file("machine.json", `{}`)
+  will_type(`{"a": 1}`)
+  process = start_editing(edit_machine)
+  set_disk_fault(:slow(1s))
+  wait(5s + delay)
+  process.signal(signal)
+  wait(300ms)
+  process.signal(signal)
+  finish(process)
+}
+
+test "signals before the overlay is replaced leave it alone, and keep the draft" with scenarios {
+  signal = each(unix.SignalKind.term, :hup, :int, :quit)
+  with_tool(() => {
+    result = interrupt_saving(signal, 500ms)
+    expect draft_after(result, "stopped by a signal", signal.exit_code()) == `{"a": 1}`
+    expect read_file("machine.json") == `{}`
+  })
+}
+
+test "after it's replaced, they don't stop the command from saying so" with scenarios {
+  signal = each(unix.SignalKind.term, :hup, :int, :quit)
+  with_tool(() => {
+    result = interrupt_saving(signal, 1500ms)
+    expect result.exit_code == signal.exit_code() and result.stderr == "Wrote machine.json.\n"
+    expect json_in("machine.json") == `{"a":1,"db":{"$remove":true},"debug":{"$remove":true}}`
   })
 }
 

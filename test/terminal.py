@@ -118,3 +118,15 @@ session.expect_written()
 session = Session(on_ctrl_c="dies")
 session.press(CTRL_C)
 session.expect_draft(1, "the editor was killed by signal 2")
+
+# A signal to the command stops the editor, and the command says where the draft is.
+for kind in (signal.SIGTERM, signal.SIGHUP):
+    session = Session()
+    os.kill(session.pid, kind)
+    session.expect_draft(-kind, "the editor was stopped")
+
+# If the terminal is closed, there's nowhere to say it, but the draft is still kept.
+session = Session()
+os.close(session.terminal)
+assert session.exit_code() == -signal.SIGHUP
+expect_only_draft(*Path("drafts").glob("*draft*.json"))

@@ -6,6 +6,7 @@ import exec
 import file_changes
 import io
 import overlay { Overlay }
+import tasks
 import tree { Tree }
 import user
 import overlay/overlay_file
@@ -45,7 +46,8 @@ pub fn run(options: Options) fails Failure {
   shown = overlay.apply(opened.base, opened.overlay)
   text = run_editor(tree.render(shown))
   save_edit(options, opened, shown, text) catch e {
-    fail Failure.not_saved("{e.reason}. {drafts.keep(text)}")
+    reason = if tasks.is_canceled() { "stopped by a signal" } else { e.reason }
+    fail Failure.not_saved("{reason}. {drafts.keep(text)}")
   }
 }
 

@@ -1,0 +1,20 @@
+// Lets a run keep the user's edit before a signal ends it.
+pub module
+
+import sockets
+import tasks
+import unix
+
+// Runs `work`, which is canceled if the program is asked to stop. It then ends by that signal, as
+// shells expect, once main has returned.
+//
+// `sockets.until_signal` won't do, since a second Ctrl-C ends the program at once. A large tree
+// takes seconds to check, and meanwhile the only copy of the edit is in memory.
+pub fn cancel_on_signal(work: fn() -> u8) -> u8 {
+  sockets.receive_signals([:int, :quit, :term, :hup], signals => {
+    var received: unix.SignalKind? = none
+    exit_code = tasks.cancel_when_with(edit received, work, first => { first = signals.next() })
+    if received is some(signal) { Signals.exit_with_signal(signal) }
+    exit_code
+  })
+}

@@ -1,0 +1,64 @@
+#!/usr/bin/env python3
+"""Stops the built program once the editor has closed, when the edit is only in its memory."""
+import json
+import os
+import select
+import signal
+import subprocess
+import time
+from pathlib import Path
+
+# This takes a while to check, and its summary is far more than a pipe holds. Nobody reads that
+# pipe, so however fast the program is, it can't write the overlay before the signals come.
+EDITED = json.dumps({f"k{n}": {"id": n} for n in range(200_000)})
+
+
+def wait_until(condition):
+    deadline = time.monotonic() + 60
+    while not condition():
+        assert time.monotonic() < deadline
+        time.sleep(0.01)
+
+
+def editor_file_is_gone(_program):
+    return Path("closed").exists() and not os.listdir("drafts")
+
+
+def summary_has_begun(program):
+    return select.select([program.stdout], [], [], 0)[0]
+
+
+def expect_draft(kind, is_time):
+    Path("closed").unlink(missing_ok=True)
+    with subprocess.Popen(
+        [os.environ["PROGRAM"], "base.json", "-o", "overlay.json"],
+        env={**os.environ, "VISUAL": "sh editor.sh", "TMPDIR": os.path.abspath("drafts")},
+        stdout=subprocess.PIPE,
+        stderr=subprocess.PIPE,
+        text=True,
+    ) as program:
+        wait_until(lambda: is_time(program))
+
+        # People press Ctrl-C again if nothing happens at once.
+        program.send_signal(kind)
+        time.sleep(0.3)
+        program.send_signal(kind)
+        code = program.wait(timeout=60)
+        message = program.stderr.read()
+
+    assert code == -kind, (code, message)
+    reason, _, draft = message.strip().partition(". Your draft is kept in ")
+    assert reason == "edit-tree: stopped by a signal", message
+    assert Path(draft).read_text() == EDITED
+    assert not Path("overlay.json").exists()
+    Path(draft).unlink()
+
+
+Path("base.json").write_text("{}")
+Path("edited.json").write_text(EDITED)
+Path("editor.sh").write_text('cp edited.json "$1" && touch closed')
+os.mkdir("drafts")
+
+for moment in (editor_file_is_gone, summary_has_begun):
+    for stop in (signal.SIGINT, signal.SIGTERM):
+        expect_draft(stop, moment)
