@@ -37,6 +37,17 @@ pub type Failure = not_started(Text) | not_saved(Text)
 data Refusal { reason: Text }
 
 pub fn run(options: Options) fails Failure {
+  // The editor shows the files that the command line names, merged in order.
+  claim before layers.read(base, lower, top) {
+    base == options.base and lower == options.lower and top == options.overlay
+  }
+
+  claim before user.any_editor(text, _, _) {
+    any layers.read returned opened {
+      text == tree.render(overlay.apply(opened.base, opened.overlay))
+    }
+  }
+
   // What the user saved either becomes an overlay, or is handed over to be kept.
   claim after user.any_editor(_, _, _) returned :saved(edited) {
     file_changes.Snapshot.replace_if_unchanged returned _ or drafts.keep(edited) called

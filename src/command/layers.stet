@@ -6,20 +6,34 @@ import overlay { Overlay }
 import tree { Malformed, Tree }
 import overlay/overlay_file
 
+part layer_rules
+
 // What the files held at one time. `base` is the base file merged with the lower overlays, and
 // `overlay` is the one to write, which is empty if its file doesn't exist yet.
-internal data Layers { base: Tree, overlay: Overlay, overlay_snapshot: Snapshot }
+internal data Layers {
+  base: Tree,
+  overlay: Overlay,
+  overlay_snapshot: Snapshot,
+  // the base file's tree, and then the tree after each lower overlay
+  stages: ProofOnly<List<Tree>>,
+}
 
 internal data BadFile { message: Text }
 
 internal fn read(base: cli.File, lower: [cli.File], top: cli.File) -> Layers fails BadFile {
+  claim if succeeds { is_read_from(result, base, lower, top) }
+
   read_files(base, lower, top) catch io.Error(e) { fail BadFile { message: e.unquoted() } }
 }
 
 fn read_files(base_file: cli.File, lower: [cli.File], top: cli.File) -> Layers {
   var base = parse_file(base_file, read_below(base_file, top), tree.parse)
-  for file in lower {
+  spec var stages: List<Tree> = [base]
+  for index, file in lower {
+    invariant are_stages(stages, base_file, lower[..index]) and identical(base, stages[index])
+
     base = overlay.apply(base, parse_file(file, read_below(file, top), overlay_file.parse))
+    spec stages = stages + [base]
   }
 
   snapshot = file_changes.snapshot(top.path())
@@ -29,7 +43,7 @@ fn read_files(base_file: cli.File, lower: [cli.File], top: cli.File) -> Layers {
     Overlay()
   }
 
-  Layers { base, overlay: top_overlay, overlay_snapshot: snapshot }
+  Layers { base, overlay: top_overlay, overlay_snapshot: snapshot, stages: proof_only(stages) }
 }
 
 fn read_below(file: cli.File, top: cli.File) -> List<u8> {

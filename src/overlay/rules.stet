@@ -27,7 +27,7 @@ spec fn is_same_value(first: Value, second: Value) -> Bool {
 }
 
 // Applying the change to a key that holds `before` leaves it holding `after`.
-spec fn turns_into(before: Value?, change: Change, after: Value?) -> Bool {
+pub spec fn turns_into(before: Value?, change: Change, after: Value?) -> Bool {
   match change {
     :remove => after is none
     :set(leaf) => after is some(:leaf(now)) and now == leaf
