@@ -17,6 +17,13 @@ claim before file_changes.Snapshot.replace_if_unchanged(_, _, bytes, _) {
   }
 }
 
+// It's written by the one run, whose own claims say the rest, with the command line's options.
+claim before file_changes.Snapshot.replace_if_unchanged inside command.run { true }
+
+claim before command.run(options) {
+  not command.run called and any cli.read<command.Options> returned given { given == options }
+}
+
 // The only other files that it writes are the editor's and the drafts.
 claim never uses files except [
   files.read,

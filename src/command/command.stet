@@ -48,6 +48,24 @@ pub fn run(options: Options) fails Failure {
     }
   }
 
+  // The check that the written bytes passed was against the base and its lower overlays, as they
+  // were each time that they were read.
+  claim before file_changes.Snapshot.replace_if_unchanged(_, _, bytes, _) {
+    any reproduction.passes(base, overlay_text, edited_text) returned true {
+      bytes == overlay_text.bytes
+        and last user.any_editor returned :saved(edited_text)
+        and every layers.read returned found { identical(found.base, base) or found.base == base }
+    }
+  }
+
+  // Only the named overlay is replaced. It was read again after the edit, it hadn't changed, and
+  // the write is on condition that it still hasn't.
+  claim before file_changes.Snapshot.replace_if_unchanged(seen, path, _, _) {
+    path == options.overlay.path()
+      and (after user.any_editor returned _ { layers.read returned _ })
+      and every layers.read returned found { found.overlay_snapshot.bytes == seen.bytes }
+  }
+
   // What the user saved either becomes an overlay, or is handed over to be kept.
   claim after user.any_editor(_, _, _) returned :saved(edited) {
     file_changes.Snapshot.replace_if_unchanged returned _ or drafts.keep(edited) called
