@@ -11,7 +11,7 @@ import overlay/reproduction
 // An overlay is only written if those very bytes passed the check against what the editor saved.
 claim before file_changes.Snapshot.replace_if_unchanged(_, _, bytes, _) {
   any user.any_editor(_, _, _) returned outcome {
-    any reproduction.passes(_, overlay_text, edited_text) returned passed {
+    any reproduction.passes(_, _, overlay_text, edited_text) returned passed {
       passed and bytes == overlay_text.bytes and outcome is :saved(text) and text == edited_text
     }
   }

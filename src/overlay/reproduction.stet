@@ -3,26 +3,42 @@
 pub module
 
 import tree { Tree }
-import ./overlay
+import ./overlay { Overlay }
 import ./overlay_file
 
-// Whether both texts parse, and the overlay turns the base into the edited tree.
-pub fn passes(base: Tree, overlay_text: Str, edited_text: Str) -> Bool {
-  claim if result {
-    overlay.apply(base, overlay_file.parse(overlay_text)) == tree.parse(edited_text)
-  }
+// Whether both texts parse, and the overlay is the derived one, and turns the base into the edited
+// tree.
+pub fn passes(base: Tree, derived: Overlay, overlay_text: Str, edited_text: Str) -> Bool {
+  claim result
+    == (overlay_file.parse(overlay_text) returns written
+      and tree.parse(edited_text) returns edited
+      and written == derived
+      and overlay.apply(base, written) == edited)
 
   edited = tree.parse(edited_text) catch _ { return false }
   written = overlay_file.parse(overlay_text) catch _ { return false }
-  overlay.apply(base, written) == edited
+  written == derived and overlay.apply(base, written) == edited
 }
 
 test "only an overlay that gives the edited tree passes" {
+  (overlay_text, edited_text, is_right) = each(
+    (`{"a": [2, 1], "b": {"$remove": true}}`, `{"a": [2, 1]}`, true),
+    (`{"a": [2, 1]}`, `{"a": [2, 1]}`, false),
+    (`{"b": {"$remove": true}}`, `{"a": [2, 1]}`, false),
+    (`{`, `{"a": [1, 2], "b": 1}`, false),
+    (`{}`, `{`, false),
+  )
+
   base = tree.parse(`{"a": [1, 2], "b": 1}`)
-  edited = `{"a": [2, 1]}`
-  expect passes(base, `{"a": [2, 1], "b": {"$remove": true}}`, edited)
-  expect not passes(base, `{"a": [2, 1]}`, edited)
-  expect not passes(base, `{"b": {"$remove": true}}`, edited)
-  expect not passes(base, `{`, `{"a": [1, 2], "b": 1}`)
-  expect not passes(base, `{}`, `{`)
+  derived = overlay_file.parse(overlay_text) catch _ { Overlay() }
+  expect passes(base, derived, overlay_text, edited_text) == is_right
+}
+
+test "an overlay with a needless entry doesn't pass, though it gives the edited tree" {
+  needless = each(`"a": 1`, `"z": {"$remove": true}`, `"g": {}`, `"g": {"x": 1}`)
+  base = tree.parse(`{"a": 1, "b": 1, "g": {"x": 1}}`)
+  edited = `{"a": 1, "b": 2, "g": {"x": 1}}`
+  derived = overlay.derive(base, tree.parse(edited))
+  expect passes(base, derived, `{"b": 2}`, edited)
+  expect not passes(base, derived, "\{\"b\": 2, {needless}}", edited)
 }

@@ -63,6 +63,44 @@ spec fn is_within(change: Change, other: Change) -> Bool {
   }
 }
 
+// The overlay turns the base into the edited tree, has no needless entry, is within any other that
+// gives that tree, and is empty just when the two trees are the same.
+pub spec fn is_smallest_for(base: Tree, overlay: Overlay, edited: Tree) -> Bool {
+  turns_into(:group(base), :merge(overlay), :group(edited))
+    and (every key, change in overlay { is_needed(base.get(key), change) })
+    and overlay.is_empty() == is_same_value(:group(base), :group(edited))
+    and every other: Overlay {
+      if turns_into(:group(base), :merge(other), :group(edited)) {
+        is_within(:merge(overlay), :merge(other))
+      }
+    }
+}
+
+// An overlay that's read from a file may have its keys in another order than `derive` gave them.
+pub proof fn equal_to_derived_is_smallest(base: Tree, written: Overlay, edited: Tree) {
+  require written == derive(base, edited)
+  claim is_smallest_for(base, written, edited)
+
+  derived = derive(base, edited)
+  prove every key, change in written {
+    is_needed(base.get(key), change) and turns_into(base.get(key), change, edited.get(key))
+  } by {
+    equal_changes_agree(base.get(key), change, derived[key], edited.get(key))
+  }
+
+  prove turns_into(:group(base), :merge(written), :group(edited))
+  is_empty_when_unchanged(base, edited)
+  prove every other: Overlay {
+    if turns_into(:group(base), :merge(other), :group(edited)) {
+      is_within(:merge(written), :merge(other))
+    }
+  } by {
+    if turns_into(:group(base), :merge(other), :group(edited)) and not written.is_empty() {
+      needed_is_within(:group(base), :merge(written), :merge(other), :group(edited))
+    }
+  }
+}
+
 pub proof fn reproduces_the_edit(base: Tree, edited: Tree) {
   claim is_same_value(:group(apply(base, derive(base, edited))), :group(edited))
 
@@ -126,6 +164,20 @@ proof fn has_one_outcome(before: Value?, change: Change, first: Value?, second: 
           and value_at(second, key) is some(c) {
         copies_are_same(a, b, c)
       }
+    }
+  }
+}
+
+proof fn equal_changes_agree(before: Value?, change: Change, other: Change, after: Value?) {
+  require change == other, is_needed(before, other), turns_into(before, other, after)
+  claim is_needed(before, change) and turns_into(before, change, after)
+
+  if change is :merge(inner) and other is :merge(others) {
+    prove every key, entry in inner {
+      is_needed(value_at(before, key), entry)
+        and turns_into(value_at(before, key), entry, value_at(after, key))
+    } by {
+      equal_changes_agree(value_at(before, key), entry, others[key], value_at(after, key))
     }
   }
 }
