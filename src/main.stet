@@ -5,6 +5,7 @@ import file_changes
 import io
 import system
 import user
+import command/drafts
 import command/stopping
 import overlay/reproduction
 
@@ -32,11 +33,17 @@ claim never uses files except [
   io.save_private,
 ]
 
+claim never uses io.save_private except [drafts.keep, user.any_editor]
+
 fn report(exit_code: u8, message: Str) -> u8 {
   io.report(exit_code, "edit-tree: {system.unquoted_line(message)}")
 }
 
 fn run_and_report(options: command.Options) -> u8 {
+  // The message about an edit that wasn't saved is always reported, and is never taken for success.
+  claim after command.run failed :not_saved(message) { report(1, message) called }
+  claim (result == 0) == command.run returned _
+
   command.run(options) catch failure {
     return match failure {
       :not_saved(message) => report(1, message)

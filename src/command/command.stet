@@ -74,6 +74,20 @@ pub fn run(options: Options) fails Failure {
     file_changes.Snapshot.replace_if_unchanged returned _ or drafts.keep(edited) called
   }
 
+  // If the editor fails with nothing saved, the draft is the text that it was given.
+  claim after user.any_editor(shown, _, _) returned :failed(_) { drafts.keep(shown) called }
+
+  // If a draft is kept, or the editor leaves one, the run fails with a message that says where.
+  claim every drafts.keep returned words { fails :not_saved(message) and message.ends_with(words) }
+  claim every user.any_editor returned outcome {
+    if outcome is :draft_left(path, _) {
+      fails :not_saved(message) and message.ends_with(path.display())
+    }
+  }
+
+  // It only succeeds by writing the overlay.
+  claim succeeds == file_changes.Snapshot.replace_if_unchanged returned _
+
   opened = read_layers(options) catch e { fail Failure.not_started(e.message) }
   shown = overlay.apply(opened.base, opened.overlay)
   text = run_editor(tree.render(shown))
