@@ -250,6 +250,22 @@ test "a draft that can't be saved is printed" with scenarios {
   })
 }
 
+test "an overlay that may not have reached the disk isn't reported as written" with scenarios {
+  // The first sync is of the new overlay, and the second of the name that it was given.
+  (good_syncs, left) = each((0, `{}`), (1, `{"a":1}`))
+  with_tool(() => {
+    write_file("empty.json", `{}`)
+    write_file("machine.json", `{}`)
+    will_type(`{"a": 1}`)
+    process = start_editing("empty.json -o machine.json")
+    set_disk_fault(:error_after(good_syncs))
+    result = finish(process)
+    expect result.exit_code == 1
+    expect result.stderr.starts_with("\{\"a\": 1}\nedit-tree: can't write the overlay")
+    expect json_in("machine.json") == left
+  })
+}
+
 test "a file that changes during the edit is left as it is, and the draft is kept" with scenarios {
   (file, contents, reason) = each(
     ("base.json", `{"debug": false}`, "the base changed while you were editing"),

@@ -41,6 +41,11 @@ for ending in 'exit 1' 'kill -9 $$'; do
 done
 expect_overlay "$written"
 
+# An editor that removes its file isn't taken to have deleted every key.
+edit 1 rm
+grep -q "the editor's file can't be used: $TMPDIR/" err
+expect_overlay "$written"
+
 # An edit that doesn't parse is kept privately, and can be mended and used.
 echo '{"db": {"host": "db.paris", "port": 5432}, "debug": false,}' > edited.json
 edit 1 'cp edited.json'

@@ -53,3 +53,12 @@ test "any tree reads back as it was written" (key: Text, sample: json.Sample) {
   tree = parse("\{{json.quote(key)}: {sample.tree().json()}}")
   expect parse(render(tree)) == tree
 }
+
+// The reproduction check parses both of its texts, so it can't see what `parse` itself gets wrong.
+test "a tree keeps the value that the JSON library finds in its text" (
+  key: Text,
+  sample: json.Sample,
+) {
+  source = "\{{json.quote(key)}: {sample.tree().json()}}"
+  expect json.normalize(render(parse(source))) == json.normalize(source)
+}
