@@ -8,16 +8,20 @@ import ./overlay_file
 
 // Whether both texts parse, and the overlay is the derived one, and turns the base into the edited
 // tree.
-pub fn passes(base: Tree, derived: Overlay, overlay_text: Str, edited_text: Str) -> Bool {
+pub fn passes(base: Tree, take derived: Overlay, overlay_text: Str, edited_text: Str) -> Bool {
   claim result
     == (overlay_file.parse(overlay_text) returns written
       and tree.parse(edited_text) returns edited
-      and written == derived
+      and written == old derived
       and overlay.apply(base, written) == edited)
 
-  edited = tree.parse(edited_text) catch _ { return false }
   written = overlay_file.parse(overlay_text) catch _ { return false }
-  written == derived and overlay.apply(base, written) == edited
+  if written != derived { return false }
+
+  // This is where a run needs the most memory, so free what it can.
+  drop(derived)
+  edited = tree.parse(edited_text) catch _ { return false }
+  overlay.apply(base, written) == edited
 }
 
 test "only an overlay that gives the edited tree passes" {
