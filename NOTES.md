@@ -33,8 +33,8 @@
   command. One that can't be saved is printed on standard error.
 - If the base, a lower overlay or the overlay changes while the editor is open, or the summary can't
   be printed, nothing is written and the draft is kept.
-- If the disk fails just after the overlay is replaced, that's reported as a failure and the draft is
-  kept, since the new overlay might not survive a power cut.
+- If the disk fails just after the overlay is replaced, that's reported as a failure and the draft
+  is kept, since the new overlay might not survive a power cut.
 - Ctrl-\ is treated like Ctrl-C. A signal waits for the tree that's being parsed or checked, and
   sending it again doesn't hurry that. Rule 5 holds within the two limits that README.md gives.
 - The base and the lower overlays have to be regular files, and none may be the overlay being written.

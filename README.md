@@ -56,16 +56,40 @@ For any base tree and any edited tree, once they've been parsed:
 - The overlay is empty if the two trees are the same, and only then.
 
 For any run of the command:
-- An overlay is written only if the editor's text parsed, and the very bytes that are written passed
-  the reproduction check. That check runs every time: it reads the overlay's text back, applies it
-  and compares the result with the edit.
-- Once the editor has succeeded and its file has been read, the text that you saved either becomes an
-  overlay, or is passed to the code that keeps drafts.
+- The editor is given BASE, merged with each LOWER in order and then with FILE.
+- An overlay is written only if the editor succeeded and the text that you saved parsed. The very
+  bytes that are written read back as an overlay with the three properties above, for that text and
+  for BASE merged with each LOWER. That goes for an old file whose layout is kept too.
+- It's written only to FILE. The files were first read again, and had the same merged base and the
+  same bytes in FILE as before the edit, and the write is on condition that FILE still has them.
+- The only other files written are the editor's, and drafts under random names in the temporary
+  folder.
+- Once the editor has succeeded and its file has been read, the text that you saved becomes an
+  overlay, or is saved as a draft, or is passed to the code that prints errors.
+- If a draft is saved, or the editor leaves one, the message that's reported ends with its path.
+- It counts as a success only if the overlay was written.
+
+### Checked on every run
+Turning an overlay into text isn't proved. So before each write, the command reads that text back,
+and checks that it's the derived overlay and that applying it gives your edit. If not, it keeps your
+draft and writes nothing. The proof about the written bytes rests on this check.
+
+### Where the proofs stop
+- They take a file to mean what the parser says, and don't say that the text in the editor is a
+  faithful print of the tree.
+- They don't say that a good edit is accepted, or that a run doesn't crash. The last three above are
+  about runs that get to their end.
+- They end at the calls to Stet's library, which reads the command line, runs the editor, replaces
+  the file and prints. It compares FILE just before replacing it, so a change that another program
+  makes in that instant can be lost. A change to the base after its second reading isn't noticed.
 
 ## What's only tested
+- That a good edit is accepted, with the right summary. Generated bases, lower overlays, old overlays
+  and edits go through the whole command, which has to show, print and write what a separate model
+  does.
 - Reading and writing JSON and removal markers, including that two spellings of a value are equal.
-- That the command merges the right files in the right order, writes to the one that you named, and
-  prints the right summary.
-- That a draft reaches the disk or the screen, and is kept when the editor fails.
-- That a file that changes during your edit isn't overwritten, and that a crash or a failing disk
-  leaves the old overlay or the new one.
+- That FILE is refused if it's BASE or a LOWER under another name.
+- That the editor gets the terminal and Ctrl-C, and that a signal leaves you a draft and a message.
+- That messages reach the screen, and the exit codes.
+- That of two edits at once only one is written, and that a crash or a failing disk leaves the old
+  overlay or the new one.
