@@ -352,6 +352,14 @@ test "the overlay can't also be the base, or a lower overlay" with scenarios {
   })
 }
 
+test "a second --overlay is refused, and doesn't push the first out of the stack" with scenarios {
+  with_tool(() => {
+    expect run_command("base.json -o site.json --overlay machine.json")
+      == not_started("--overlay was given twice (see --help)")
+    expect read_file("/tmp/editor/shown") == ""
+  })
+}
+
 test "with no editor set, it says how to choose one" with scenarios {
   scenarios.run(main, autostart: false, files: [("base.json", base)], () => {
     expect run_command("base.json -o machine.json")
