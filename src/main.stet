@@ -55,6 +55,9 @@ fn run_and_report(options: command.Options) -> u8 {
 }
 
 fn main() -> u8 {
-  options = cli.read<command.Options>("edit-tree") catch e { return cli.report(e) }
+  options = cli.read<command.Options>("edit-tree", reject_repeats: true) catch e {
+    return cli.report(e)
+  }
+
   stopping.cancel_on_signal(() => run_and_report(options))
 }
