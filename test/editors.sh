@@ -9,7 +9,7 @@ export TMPDIR="$PWD/drafts"
 # edit EXIT_CODE EDITOR: edits machine.json, and leaves what was printed in the files out and err.
 edit() {
   code=0
-  EDITOR=$2 "$PROGRAM" base.json site.json -o machine.json > out 2> err || code=$?
+  EDITOR=$2 timeout 30 "$PROGRAM" base.json site.json -o machine.json > out 2> err || code=$?
   [ "$code" = "$1" ] || { echo "$2: expected exit code $1, but got $code: $(cat err)"; exit 1; }
 }
 
@@ -67,7 +67,13 @@ ln -s base.json machine.json
 edit 2 true
 grep -q "can't be both" err
 
-# A pipe is refused before the user has spent time on an edit.
+# A pipe is refused as the overlay, and isn't waited on.
+rm machine.json
+mkfifo machine.json
+edit 2 true
+grep -q "machine.json isn't a regular file" err
+
+# It's refused as the base too, before the user has spent time on an edit.
 rm machine.json base.json
 mkfifo base.json
 edit 2 true
