@@ -50,3 +50,9 @@ spec fn holds_overlay(snapshot: Snapshot, expected: Overlay) -> Bool {
     expected.is_empty()
   }
 }
+
+spec fn was_regular_or_missing(path: Path) -> Bool {
+  any io.stat(looked_at) returned found {
+    looked_at == path and if found is some(stat) { stat.kind == :file }
+  }
+}

@@ -23,6 +23,11 @@ internal data BadFile { message: Text }
 internal fn read(base: cli.File, lower: [cli.File], top: cli.File) -> Layers fails BadFile {
   claim if succeeds { is_read_from(result, base, lower, top) }
 
+  // No file is read without first seeing that it isn't a pipe, a terminal or the like.
+  claim before io.read(path, _) { was_regular_or_missing(path) }
+  claim before file_changes.snapshot(path, _) { was_regular_or_missing(path) }
+  claim never uses files except [io.stat, io.is_same_file, io.read, file_changes.snapshot]
+
   read_files(base, lower, top) catch io.Error(e) { fail BadFile { message: e.unquoted() } }
 }
 
