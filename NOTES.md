@@ -37,5 +37,6 @@
   is kept, since the new overlay might not survive a power cut.
 - Ctrl-\ is treated like Ctrl-C. A signal waits for the tree that's being parsed or checked, and
   sending it again doesn't hurry that. Rule 5 holds within the two limits that README.md gives.
-- The base and the lower overlays have to be regular files, and none may be the overlay being written.
+- All the files have to be regular files, and the overlay can't also be the base or a lower overlay.
+- `--overlay` can only be given once.
 - A new overlay's permissions follow your umask, and an existing one keeps its own.

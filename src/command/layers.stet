@@ -41,6 +41,7 @@ fn read_files(base_file: cli.File, lower: [cli.File], top: cli.File) -> Layers {
     spec stages = stages + [base]
   }
 
+  refuse_special_file(top)
   snapshot = file_changes.snapshot(top.path())
   top_overlay = if snapshot.bytes is some(bytes) {
     parse_file(top, bytes, overlay_file.parse)
@@ -52,10 +53,7 @@ fn read_files(base_file: cli.File, lower: [cli.File], top: cli.File) -> Layers {
 }
 
 fn read_below(file: cli.File, top: cli.File) -> List<u8> {
-  // It's read again after the edit, when a pipe would be empty.
-  if io.stat(file.path()) is some(found) and found.kind != :file {
-    fail BadFile { message: "{file.text()} isn't a regular file" }
-  }
+  refuse_special_file(file)
 
   // Writing the overlay would change the base that it was derived for.
   if io.is_same_file(file.path(), top.path()) {
@@ -63,6 +61,13 @@ fn read_below(file: cli.File, top: cli.File) -> List<u8> {
   }
 
   io.read(file.path())
+}
+
+// Reading a pipe or a terminal may wait forever, and each file is read again after the edit.
+fn refuse_special_file(file: cli.File) {
+  if io.stat(file.path()) is some(found) and found.kind != :file {
+    fail BadFile { message: "{file.text()} isn't a regular file" }
+  }
 }
 
 fn parse_file<T: Owned>(file: cli.File, bytes: [u8], parse: fn(Str) -> T fails Malformed) -> T {
