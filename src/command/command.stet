@@ -69,6 +69,14 @@ pub fn run(options: Options) fails Failure {
       and every layers.read returned found { found.overlay_snapshot.bytes == seen.bytes }
   }
 
+  // The summary comes before the write. Printing can wait on a person for as long as the editor
+  // can, so the files are read after that too.
+  claim before file_changes.Snapshot.replace_if_unchanged(_, _, _, _) {
+    io.write_stdout returned _
+      and (after io.write_stdout returned _ { layers.read returned _ })
+      and io.print_error never called
+  }
+
   // What the user saved either becomes an overlay, or is handed over to be kept.
   claim after user.any_editor(_, _, _) returned :saved(edited) {
     file_changes.Snapshot.replace_if_unchanged returned _ or drafts.keep(edited) called
