@@ -31,8 +31,8 @@
   in place of each bad byte. To mean that character, write `\ufffd`, which is how it's shown.
 - Drafts go in `$TMPDIR`, or else /tmp, where only you can read them, and are never removed by this
   command. One that can't be saved is printed on standard error.
-- If the base, a lower overlay or the overlay changes while the editor is open, or the summary can't
-  be printed, nothing is written and the draft is kept.
+- If the summary can't be printed, or the base, a lower overlay or the overlay has changed by the time
+  that it has been, nothing is written and the draft is kept.
 - If the disk fails just after the overlay is replaced, that's reported as a failure and the draft
   is kept, since the new overlay might not survive a power cut.
 - Ctrl-\ is treated like Ctrl-C. A signal waits for the tree that's being parsed or checked, and

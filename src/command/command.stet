@@ -143,13 +143,13 @@ fn save_edit(options: Options, opened: Layers, shown: Tree, text: Str) {
 
   proof overlay.equal_to_derived_is_smallest(opened.base, overlay_file.parse(derived_text), edited)
 
-  refuse_if_files_changed(options, opened)
   lines =
     summary.describe_edit(shown, edited) + summary.describe_dropped(opened.base, opened.overlay)
   io.write_stdout(lines) catch e {
     fail Refusal { reason: "can't show the summary: {e.unquoted()}" }
   }
 
+  refuse_if_files_changed(options, opened)
   opened.overlay_snapshot.replace_if_unchanged(
     options.overlay.path(),
     derived_text,
