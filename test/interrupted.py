@@ -28,15 +28,19 @@ def summary_has_begun(program):
     return select.select([program.stdout], [], [], 0)[0]
 
 
-def expect_draft(kind, is_time):
+def start():
     Path("closed").unlink(missing_ok=True)
-    with subprocess.Popen(
+    return subprocess.Popen(
         [os.environ["PROGRAM"], "base.json", "-o", "overlay.json"],
         env={**os.environ, "VISUAL": "sh editor.sh", "TMPDIR": os.path.abspath("drafts")},
         stdout=subprocess.PIPE,
         stderr=subprocess.PIPE,
         text=True,
-    ) as program:
+    )
+
+
+def expect_draft(kind, is_time):
+    with start() as program:
         wait_until(lambda: is_time(program))
 
         # People press Ctrl-C again if nothing happens at once.
@@ -62,3 +66,11 @@ os.mkdir("drafts")
 for moment in (editor_file_is_gone, summary_has_begun):
     for stop in (signal.SIGINT, signal.SIGTERM):
         expect_draft(stop, moment)
+
+# Nothing can be said after this signal, which is also how Linux ends a run that's out of memory.
+with start() as killed:
+    wait_until(lambda: summary_has_begun(killed))
+    killed.kill()
+
+assert [draft.read_text() == EDITED for draft in Path("drafts").glob("*draft*.json")] == [True]
+assert not Path("overlay.json").exists()
