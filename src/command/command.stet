@@ -77,6 +77,11 @@ pub fn run(options: Options) fails Failure {
       and io.print_error never called
   }
 
+  // However the run ends, even by a crash, it has tried to put the edit on disk before it parses or
+  // prints anything.
+  claim before tree.parse(_) { is_edit_backed_up() }
+  claim before io.write_stdout(_) { is_edit_backed_up() }
+
   // What the user saved either becomes an overlay, or is handed over to be kept.
   claim after user.any_editor(_, _, _) returned :saved(edited) {
     file_changes.Snapshot.replace_if_unchanged returned _ or drafts.keep(edited) called
@@ -103,6 +108,10 @@ pub fn run(options: Options) fails Failure {
     reason = if tasks.is_canceled() { "stopped by a signal" } else { e.reason }
     fail Failure.not_saved("{reason}. {drafts.keep(text)}")
   }
+}
+
+spec fn is_edit_backed_up() -> Bool {
+  after user.any_editor returned :saved(edited) { io.save_private(_, edited.bytes) called }
 }
 
 fn read_layers(options: Options) -> Layers {
