@@ -29,8 +29,8 @@
   library reads up to 10,000 levels and 1 GiB, and a removal marker counts as a level.
 - An edit with a raw U+FFFD is refused, as a sign that it wasn't saved as UTF-8. Its draft has U+FFFD
   in place of each bad byte. To mean that character, write `\ufffd`, which is how it's shown.
-- Drafts go in `$TMPDIR`, or else /tmp, where only you can read them, and are never removed by this
-  command. One that can't be saved is printed on standard error.
+- Drafts go in `$TMPDIR`, or else /tmp, where only you can read them, and a run only removes its own,
+  once the overlay is written. One that's needed and can't be saved is printed on standard error.
 - If the summary can't be printed, or the base, a lower overlay or the overlay has changed by the time
   that it has been, nothing is written and the draft is kept.
 - If the disk fails just after the overlay is replaced, that's reported as a failure and the draft

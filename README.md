@@ -38,9 +38,9 @@ While the editor is open, Ctrl-C is the editor's to handle. SIGTERM or SIGHUP st
 once it has closed, those or Ctrl-C stop the command. It first keeps your draft and says where,
 unless it has already written the overlay, and then it ends by that signal. There are two limits:
 - If the terminal has gone, you can't be told. Look for the newest `*draft*.json` in `$TMPDIR`, or
-  else /tmp. It's there too if the command is killed outright while the editor is open.
-- Between the editor's closing and the write, your edit is only in memory, so `kill -9`, a power cut
-  or running out of memory loses it. That's a moment for most trees, and seconds for a huge one.
+  else /tmp. It's there too after `kill -9` or running out of memory.
+- The editor's file is removed just before the draft is saved, so a crash in that moment loses your
+  edit.
 
 ## The files
 The base and the overlays are JSON objects. An overlay's objects are merged key by key, and any other
@@ -64,9 +64,11 @@ For any run of the command:
   same bytes in FILE as before the edit, and the write is on condition that FILE still has them.
 - The only other files written are the editor's, and drafts under random names in the temporary
   folder.
-- Once the editor has succeeded and its file has been read, the text that you saved becomes an
-  overlay, or is saved as a draft, or is passed to the code that prints errors.
-- If a draft is saved, or the editor leaves one, the message that's reported ends with its path.
+- Once the editor has succeeded and its file has been read, the command tries to save that text as a
+  draft before it parses it. A draft is only removed after the overlay has been written.
+- If that text doesn't become an overlay, the message that's reported ends with the draft's path. Only
+  if the draft couldn't be saved is it passed to the code that prints errors instead.
+- If the editor fails, the same goes for what it saved, or else for the text that it was given.
 - It counts as a success only if the overlay was written.
 
 ### Checked on every run

@@ -25,15 +25,17 @@ claim before command.run(options) {
   not command.run called and any cli.read<command.Options> returned given { given == options }
 }
 
-// The only other files that it writes are the editor's and the drafts.
+// The only other files that it writes or removes are the editor's and the drafts.
 claim never uses files except [
   files.read,
   file_changes.Snapshot.replace_if_unchanged,
   user.any_editor,
   io.save_private,
+  drafts.discard,
 ]
 
-claim never uses io.save_private except [drafts.keep, user.any_editor]
+claim never uses io.save_private except [drafts.save, user.any_editor]
+claim before drafts.discard inside command.run { true }
 
 fn report(exit_code: u8, message: Str) -> u8 {
   io.report(exit_code, "edit-tree: {system.unquoted_line(message)}")

@@ -185,7 +185,7 @@ test "a signal stops the editor, and the draft is kept, changed or not" with sce
 }
 
 // Sends the signal twice, starting this long after the editor has closed. The disk takes a second
-// to sync the new overlay, and then another to sync the name that it was given.
+// for each sync: of the draft, of its name, of the new overlay and of its name.
 fn interrupt_saving(signal: unix.SignalKind, delay: Duration) -> CommandResult {
   write_file("machine.json", `{}`)
   will_type(`{"a": 1}`)
@@ -200,8 +200,9 @@ fn interrupt_saving(signal: unix.SignalKind, delay: Duration) -> CommandResult {
 
 test "signals before the overlay is replaced leave it alone, and keep the draft" with scenarios {
   signal = each(unix.SignalKind.term, :hup, :int, :quit)
+  delay = each(500ms, 1500ms, 2500ms)
   with_tool(() => {
-    result = interrupt_saving(signal, 500ms)
+    result = interrupt_saving(signal, delay)
     expect draft_after(result, "stopped by a signal", signal.exit_code()) == `{"a": 1}`
     expect read_file("machine.json") == `{}`
   })
@@ -210,7 +211,7 @@ test "signals before the overlay is replaced leave it alone, and keep the draft"
 test "after it's replaced, they don't stop the command from saying so" with scenarios {
   signal = each(unix.SignalKind.term, :hup, :int, :quit)
   with_tool(() => {
-    result = interrupt_saving(signal, 1500ms)
+    result = interrupt_saving(signal, 3500ms)
     expect result.exit_code == signal.exit_code() and result.stderr == "Wrote machine.json.\n"
     expect json_in("machine.json") == `{"a":1,"db":{"$remove":true},"debug":{"$remove":true}}`
   })
@@ -250,18 +251,32 @@ test "a draft that can't be saved is printed" with scenarios {
   })
 }
 
-test "an overlay that may not have reached the disk isn't reported as written" with scenarios {
-  // The first sync is of the new overlay, and the second of the name that it was given.
-  (good_syncs, left) = each((0, `{}`), (1, `{"a":1}`))
+// Saves an edit on a disk that fails after this many syncs. The first two are of the draft and its
+// name, and the next two of the new overlay and its name.
+fn save_on_failing_disk(good_syncs: Int) -> CommandResult {
+  write_file("empty.json", `{}`)
+  write_file("machine.json", `{}`)
+  will_type(`{"a": 1}`)
+  process = start_editing("empty.json -o machine.json")
+  set_disk_fault(:error_after(good_syncs))
+  finish(process)
+}
+
+test "a draft that may not have reached the disk is printed" with scenarios {
+  good_syncs = each(0, 1)
   with_tool(() => {
-    write_file("empty.json", `{}`)
-    write_file("machine.json", `{}`)
-    will_type(`{"a": 1}`)
-    process = start_editing("empty.json -o machine.json")
-    set_disk_fault(:error_after(good_syncs))
-    result = finish(process)
+    result = save_on_failing_disk(good_syncs)
     expect result.exit_code == 1
     expect result.stderr.starts_with("\{\"a\": 1}\nedit-tree: can't write the overlay")
+    expect json_in("machine.json") == `{}`
+  })
+}
+
+test "an overlay that may not have reached the disk isn't reported as written" with scenarios {
+  (good_syncs, left) = each((2, `{}`), (3, `{"a":1}`))
+  with_tool(() => {
+    reason = "can't write the overlay: machine.json: the system reported an error"
+    expect draft_after(save_on_failing_disk(good_syncs), reason) == `{"a": 1}`
     expect json_in("machine.json") == left
   })
 }

@@ -1,5 +1,5 @@
 #!/usr/bin/env python3
-"""Stops the built program once the editor has closed, when the edit is only in its memory."""
+"""Stops the built program once the editor has closed, when it alone has the edit."""
 import json
 import os
 import select
@@ -21,7 +21,7 @@ def wait_until(condition):
 
 
 def editor_file_is_gone(_program):
-    return Path("closed").exists() and not os.listdir("drafts")
+    return Path("closed").exists() and not any(Path("drafts").glob("tmp-*"))
 
 
 def summary_has_begun(program):

@@ -82,16 +82,23 @@ pub fn run(options: Options) fails Failure {
   claim before tree.parse(_) { is_edit_backed_up() }
   claim before io.write_stdout(_) { is_edit_backed_up() }
 
-  // What the user saved either becomes an overlay, or is handed over to be kept.
+  // What the user saved either becomes an overlay, or is kept.
   claim after user.any_editor(_, _, _) returned :saved(edited) {
-    file_changes.Snapshot.replace_if_unchanged returned _ or drafts.keep(edited) called
+    file_changes.Snapshot.replace_if_unchanged returned _
+      or (fails :not_saved(message) and is_kept(edited, message))
+  }
+
+  // A draft is only removed once the overlay has been written.
+  claim before drafts.discard(draft) {
+    file_changes.Snapshot.replace_if_unchanged returned _ and drafts.save returned draft
   }
 
   // If the editor fails with nothing saved, the draft is the text that it was given.
-  claim after user.any_editor(shown, _, _) returned :failed(_) { drafts.keep(shown) called }
+  claim after user.any_editor(shown, _, _) returned :failed(_) {
+    fails :not_saved(message) and is_kept(shown, message)
+  }
 
-  // If a draft is kept, or the editor leaves one, the run fails with a message that says where.
-  claim every drafts.keep returned words { fails :not_saved(message) and message.ends_with(words) }
+  // If the editor leaves a draft, the run fails with a message that says where.
   claim every user.any_editor returned outcome {
     if outcome is :draft_left(path, _) {
       fails :not_saved(message) and message.ends_with(path.display())
@@ -104,10 +111,21 @@ pub fn run(options: Options) fails Failure {
   opened = read_layers(options) catch e { fail Failure.not_started(e.message) }
   shown = overlay.apply(opened.base, opened.overlay)
   text = run_editor(tree.render(shown))
+  draft = drafts.save(text)
   save_edit(options, opened, shown, text) catch e {
     reason = if tasks.is_canceled() { "stopped by a signal" } else { e.reason }
-    fail Failure.not_saved("{reason}. {drafts.keep(text)}")
+    fail Failure.not_saved("{reason}. {drafts.keep(draft, text)}")
   }
+
+  drafts.discard(draft)
+}
+
+// The text is in a file whose path ends the message. Only if it couldn't be saved is it printed.
+spec fn is_kept(text: Str, message: Str) -> Bool {
+  (io.save_private(_, text.bytes) failed _ and io.print_error(text) called)
+    or any io.save_private(path, bytes) returned _ {
+      bytes == text.bytes and message.ends_with(path.display())
+    }
 }
 
 spec fn is_edit_backed_up() -> Bool {
@@ -127,7 +145,8 @@ fn run_editor(text: Str) -> Text {
   match outcome {
     :saved(edited) => edited
     :no_editor => fail Failure.not_started("set VISUAL or EDITOR to your editor")
-    :failed(status) => fail Failure.not_saved("{editor_problem(status)}. {drafts.keep(text)}")
+    :failed(status) =>
+      fail Failure.not_saved("{editor_problem(status)}. {drafts.keep(drafts.save(text), text)}")
     :draft_left(path, status) =>
       fail Failure.not_saved("{editor_problem(status)}. {drafts.kept_in(path)}")
   }

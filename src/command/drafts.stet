@@ -1,15 +1,12 @@
-// Keeps an edit that couldn't become an overlay.
+// Keeps an edit on disk until it has become an overlay.
 import codec
 import io
 import tasks
 
-// Saves the text, and returns the words that tell the user where it is. Settings may be secret, so
-// only this user can read the file.
-internal fn keep(text: Str) -> Text {
-  claim io.print_error(text) called or any io.save_private(path, bytes) returned _ {
-    bytes == text.bytes and result.ends_with(path.display())
-  }
+internal type Draft = saved(Path) | unsaved(io.Error)
 
+// Settings may be secret, so only this user can read the file.
+internal fn save(text: Str) -> Draft {
   // It's saved under a random name in the temporary folder, and so not over a file of the user's.
   claim before io.save_private(path, _) {
     any io.temp_folder returned folder {
@@ -20,13 +17,9 @@ internal fn keep(text: Str) -> Text {
   path = draft_path(io.temp_folder(), Random.bytes(8))
 
   // A signal may be the very reason for the draft, so it mustn't cancel this.
-  tasks.uncanceled(forever, () => io.save_private(path, text)) catch e {
-    // The editor's file is gone, so this is the only copy.
-    io.print_error(text)
-    return "Your draft is printed above, since it can't be saved: {e.unquoted()}"
-  }
+  tasks.uncanceled(forever, () => io.save_private(path, text)) catch e { return :unsaved(e) }
 
-  kept_in(path)
+  :saved(path)
 }
 
 fn draft_path(folder: Path, id: [u8]) -> Path {
@@ -34,4 +27,25 @@ fn draft_path(folder: Path, id: [u8]) -> Path {
   "{folder}/{name}"
 }
 
+// Leaves the draft of this text to the user, and returns the words that tell them where it is.
+internal fn keep(draft: Draft, text: Str) -> Text {
+  match draft {
+    :saved(path) => kept_in(path)
+    :unsaved(problem) => {
+      // The editor's file is gone, so this is the only copy.
+      io.print_error(text)
+      "Your draft is printed above, since it can't be saved: {problem.unquoted()}"
+    }
+  }
+}
+
 internal fn kept_in(path: Path) -> Text { "Your draft is kept in {path.display()}" }
+
+internal fn discard(draft: Draft) {
+  claim before io.remove(removed, _) { draft is :saved(path) and path == removed }
+
+  :saved(path) = draft else return
+
+  // The overlay has been written, so a draft that stays behind is no reason to fail.
+  as_cleanup(() => io.remove(path, durable: false)) catch _ {}
+}

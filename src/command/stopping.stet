@@ -9,7 +9,7 @@ import unix
 // shells expect, once main has returned.
 //
 // `sockets.until_signal` won't do, since a second Ctrl-C ends the program at once. A large tree
-// takes seconds to check, and meanwhile the only copy of the edit is in memory.
+// takes seconds to check, and the user has yet to be told where the draft is.
 pub fn cancel_on_signal(work: fn() -> u8) -> u8 {
   sockets.receive_signals([:int, :quit, :term, :hup], signals => {
     var received: unix.SignalKind? = none
