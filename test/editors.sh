@@ -41,6 +41,13 @@ for ending in 'exit 1' 'kill -9 $$'; do
 done
 expect_overlay "$written"
 
+# Others can't read a draft, even from an editor that saves by renaming a new file over the old.
+readable_by_others() { find drafts -mindepth 1 ! -perm /077 -prune -o -type f -print; }
+printf '%s\n' 'echo "{}" > "$1.new"' 'mv "$1.new" "$1"' 'exit 1' > editor.sh
+edit 1 'sh editor.sh'
+[ "$(cat "$(draft_path)")" = '{}' ]
+[ -z "$(readable_by_others)" ] || { echo "others can read $(readable_by_others)"; exit 1; }
+
 # An editor that removes its file isn't taken to have deleted every key.
 edit 1 rm
 grep -q "the editor's file can't be used: $TMPDIR/" err
