@@ -4,6 +4,7 @@ pub module
 import cli
 import exec
 import file_changes
+import file_details
 import io
 import overlay { Overlay }
 import tasks
@@ -47,6 +48,9 @@ pub fn run(options: Options) fails Failure {
       text == tree.render(overlay.apply(opened.base, opened.overlay))
     }
   }
+
+  // The editor works in a new folder that's private, so whatever files it makes there are too.
+  claim before user.any_editor(_, folder, _) { file_details.make_folder(folder, 0o700) returned _ }
 
   // The written bytes hold the smallest overlay that turns the base into what the user saved. That
   // base includes the lower overlays, and was the same each time that the files were read.
