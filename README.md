@@ -38,7 +38,8 @@ While the editor is open, Ctrl-C is the editor's to handle. SIGTERM or SIGHUP st
 once it has closed, those or Ctrl-C stop the command. It first keeps your draft and says where,
 unless it has already written the overlay, and then it ends by that signal. There are two limits:
 - If the terminal has gone, you can't be told. Look for the newest `*draft*.json` in `$TMPDIR`, or
-  else /tmp. It's there too after `kill -9` or running out of memory.
+  else /tmp, and in the `edit-tree-*` folders there. That goes for `kill -9` and running out of
+  memory too.
 - The editor's file is removed just before the draft is saved, so a crash in that moment loses your
   edit.
 
@@ -62,8 +63,8 @@ For any run of the command:
   for BASE merged with each LOWER. That goes for an old file whose layout is kept too.
 - It's written only to FILE. The files were first read again, and had the same merged base and the
   same bytes in FILE as before the edit, and the write is on condition that FILE still has them.
-- The only other files written are the editor's, and drafts under random names in the temporary
-  folder.
+- The only other files written are the editor's, in a new folder that only you can open, and drafts
+  under random names in the temporary folder.
 - Once the editor has succeeded and its file has been read, the command tries to save that text as a
   draft before it parses it. A draft is only removed after the overlay has been written.
 - If that text doesn't become an overlay, the message that's reported ends with the draft's path. Only

@@ -25,13 +25,15 @@ claim before command.run(options) {
   not command.run called and any cli.read<command.Options> returned given { given == options }
 }
 
-// The only other files that it writes or removes are the editor's and the drafts.
+// The only other files that it writes or removes are the editor's, their folder and the drafts.
 claim never uses files except [
   files.read,
   file_changes.Snapshot.replace_if_unchanged,
   user.any_editor,
   io.save_private,
   drafts.discard,
+  drafts.make_editor_folder,
+  io.remove_folder_if_empty,
 ]
 
 claim never uses io.save_private except [drafts.save, user.any_editor]

@@ -68,6 +68,10 @@ expect_overlay '{"debug":false}'
 # A private overlay stays private.
 ls -l machine.json | grep -q '^-rw-------'
 
+# With nowhere to put the editor's file, the editor isn't opened.
+(TMPDIR="$PWD/missing"; edit 2 true)
+grep -q "can't make a temporary folder: $PWD/missing" err
+
 # A link doesn't get the base overwritten.
 rm machine.json
 ln -s base.json machine.json

@@ -6,6 +6,7 @@ import select
 import signal
 import subprocess
 import time
+from glob import glob
 from pathlib import Path
 
 # This takes a while to check, and its summary is far more than a pipe holds. Nobody reads that
@@ -21,7 +22,7 @@ def wait_until(condition):
 
 
 def editor_file_is_gone(_program):
-    return Path("closed").exists() and not any(Path("drafts").glob("tmp-*"))
+    return Path("closed").exists() and not glob("drafts/*/*")
 
 
 def summary_has_begun(program):

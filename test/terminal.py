@@ -95,6 +95,8 @@ def expect_only_draft(draft):
     assert draft.read_text() == '{"a": 2}'
     assert not Path("overlay.json").exists()
     draft.unlink()
+    if draft.parent.name != "drafts":
+        draft.parent.rmdir()
     assert os.listdir("drafts") == []
 
 
@@ -129,4 +131,4 @@ for kind in (signal.SIGTERM, signal.SIGHUP):
 session = Session()
 os.close(session.terminal)
 assert session.exit_code() == -signal.SIGHUP
-expect_only_draft(*Path("drafts").glob("*draft*.json"))
+expect_only_draft(*Path("drafts").rglob("*draft*.json"))

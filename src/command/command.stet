@@ -142,10 +142,16 @@ fn read_layers(options: Options) -> Layers {
 
 // Returns the text that the user saved.
 fn run_editor(text: Str) -> Text {
-  outcome = user.any_editor(text, io.temp_folder(), ".json") catch e {
+  folder = drafts.make_editor_folder() catch e {
+    fail Failure.not_started("can't make a temporary folder: {e.unquoted()}")
+  }
+
+  outcome = user.any_editor(text, folder, ".json") catch e {
+    drafts.tidy_editor_folder(folder)
     fail Failure.not_saved("the editor's file can't be used: {e.unquoted()}")
   }
 
+  drafts.tidy_editor_folder(folder)
   match outcome {
     :saved(edited) => edited
     :no_editor => fail Failure.not_started("set VISUAL or EDITOR to your editor")

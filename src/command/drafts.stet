@@ -1,5 +1,6 @@
 // Keeps an edit on disk until it has become an overlay.
 import codec
+import file_details
 import io
 import tasks
 
@@ -48,4 +49,18 @@ internal fn discard(draft: Draft) {
 
   // The overlay has been written, so a draft that stays behind is no reason to fail.
   as_cleanup(() => io.remove(path, durable: false)) catch _ {}
+}
+
+// Makes a folder for the editor's file, which is a draft too. An editor may replace that file with
+// one that anybody can read, so it's the folder that keeps it private.
+internal fn make_editor_folder() -> Path {
+  name = "edit-tree-{codec.hex(Random.bytes(8))}"
+  folder: Path = "{io.temp_folder()}/{name}"
+  file_details.make_folder(folder, 0o700)
+  folder
+}
+
+// The folder stays if the editor left anything in it.
+internal fn tidy_editor_folder(folder: Path) {
+  _ = as_cleanup(() => io.remove_folder_if_empty(folder, durable: false)) catch _ { false }
 }
