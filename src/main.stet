@@ -2,6 +2,7 @@
 import cli
 import command
 import file_changes
+import file_details
 import io
 import system
 import user
@@ -31,12 +32,13 @@ claim never uses files except [
   file_changes.Snapshot.replace_if_unchanged,
   user.any_editor,
   io.save_private,
-  drafts.discard,
-  drafts.make_editor_folder,
+  io.remove,
+  file_details.make_folder,
   io.remove_folder_if_empty,
 ]
 
 claim never uses io.save_private except [drafts.save, user.any_editor]
+claim never uses io.remove except [drafts.discard, user.any_editor]
 claim before drafts.discard inside command.run { true }
 
 fn report(exit_code: u8, message: Str) -> u8 {
