@@ -9,6 +9,13 @@
   `null` stays an ordinary value.
 - **Does "exactly" cover the order of keys?** No. The order of a list's items counts, and the order of
   keys doesn't.
+- **Should a draft be merged with changes that others have made since?** It isn't. It's the whole tree,
+  so reusing it undoes them, and only the summary shows that. The alternative is a `--resume` option
+  that applies just your changes to the files as they are now, and stops at a conflict.
+- **Must a draft keep bytes that aren't UTF-8?** It doesn't, so an `é` that was saved as Latin-1 has to
+  be typed again. Stet's `user` library replaces such bytes and removes the editor's file. The
+  alternative is to start the editor without that library, which would also close the moment in which
+  a crash loses the edit.
 
 ## Rules that must always hold
 1. Applying the written overlay to the base gives exactly the tree I saved, with its lists in order.

@@ -29,7 +29,12 @@ yet. Here sed stands in for the editor:
     }
 
 If the editor fails, or your edit doesn't parse or can't be written, it says where it kept your
-draft. Mend the draft, and run the same command with `VISUAL="cp DRAFT"` to use it.
+draft. Mend the draft, and run the same command with `VISUAL="cp DRAFT"` to use it. But a draft is
+the whole tree, so **if somebody has changed the files since, using it undoes their changes.** In that
+case, run the command as usual and make your changes again.
+
+The editor has to stay running until you've finished, as `code --wait` does. If it returns at once,
+the tree is taken to be unchanged.
 
 It exits with 0 if the overlay was written, with 1 if the edit wasn't saved, and with 2 for a wrong
 command line, a file that it can't use or no editor.
