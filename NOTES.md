@@ -37,7 +37,8 @@
 - An edit with a raw U+FFFD is refused, as a sign that it wasn't saved as UTF-8. Its draft has U+FFFD
   in place of each bad byte. To mean that character, write `\ufffd`, which is how it's shown.
 - Drafts go in `$TMPDIR`, or else /tmp, where only you can read them, and a run only removes its own,
-  once the overlay is written. One that's needed and can't be saved is printed on standard error.
+  once the overlay is written. One that's needed and can't be saved is printed on standard error,
+  with `\x` escapes for characters that a terminal would act on.
 - If the summary can't be printed, or the base, a lower overlay or the overlay has changed by the time
   that it has been, nothing is written and the draft is kept.
 - If the disk fails just after the overlay is replaced, that's reported as a failure and the draft
@@ -46,4 +47,7 @@
   sending it again doesn't hurry that. Rule 5 holds within the two limits that README.md gives.
 - All the files have to be regular files, and the overlay can't also be the base or a lower overlay.
 - `--overlay` can only be given once.
+- An overlay that can't be written, as in a folder that doesn't exist, is only found out after the edit.
+- A symbolic link to the overlay is followed, but another hard link to it keeps the old contents. A
+  link inside `$TMPDIR` or /tmp that leads out of there is refused.
 - A new overlay's permissions follow your umask, and an existing one keeps its own.

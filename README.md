@@ -66,8 +66,10 @@ For any run of the command:
 - An overlay is written only if the editor succeeded and the text that you saved parsed. The very
   bytes that are written read back as an overlay with the three properties above, for that text and
   for BASE merged with each LOWER. That goes for an old file whose layout is kept too.
-- It's written only to FILE. The files were first read again, and had the same merged base and the
-  same bytes in FILE as before the edit, and the write is on condition that FILE still has them.
+- It's written only to FILE. The files were read again after the summary was printed, and had the
+  same merged base and the same bytes in FILE as before the edit. The write is on condition that FILE
+  still has them.
+- Each file is seen to be a regular file, or missing, before it's first read.
 - The only other files written are the editor's, in a new folder that only you can open, and drafts
   under random names in the temporary folder.
 - Once the editor has succeeded and its file has been read, the command tries to save that text as a
@@ -85,6 +87,8 @@ draft and writes nothing. The proof about the written bytes rests on this check.
 ### Where the proofs stop
 - They take a file to mean what the parser says, and don't say that the text in the editor is a
   faithful print of the tree.
+- "The text that you saved" is what the library reads back, with U+FFFD for each byte that isn't
+  UTF-8. If it can't read the editor's file, the message names that file, and no draft is made.
 - They don't say that a good edit is accepted, or that a run doesn't crash. The last three above are
   about runs that get to their end.
 - They end at the calls to Stet's library, which reads the command line, runs the editor, replaces
@@ -96,8 +100,9 @@ draft and writes nothing. The proof about the written bytes rests on this check.
   and edits go through the whole command, which has to show, print and write what a separate model
   does.
 - Reading and writing JSON and removal markers, including that two spellings of a value are equal.
-- That FILE is refused if it's BASE or a LOWER under another name.
+- That FILE is refused if it's BASE or a LOWER under another name, or if it's given twice.
 - That the editor gets the terminal and Ctrl-C, and that a signal leaves you a draft and a message.
+- That a draft outlasts `kill -9`, and that others can't read it.
 - That messages reach the screen, and the exit codes.
 - That of two edits at once only one is written, and that a crash or a failing disk leaves the old
   overlay or the new one.
