@@ -8,6 +8,7 @@ folder src/command trusted
 // All that this program may access. If its code needs more, stet check says what to add.
 limits src/main.stet
   may read args
+  // Check warns that it can't trace DRAFT.start, which is only ever written in the temporary folder.
   may edit $--overlay, $TMPDIR, /tmp
   // The editor is whatever VISUAL or EDITOR names.
   may run anything

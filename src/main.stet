@@ -26,7 +26,8 @@ claim before command.run(options) {
   not command.run called and any cli.read<command.Options> returned given { given == options }
 }
 
-// The only other files that it writes or removes are the editor's, their folder and the drafts.
+// The only other files that it writes or removes are the editor's, their folder, and the drafts and
+// their starts.
 claim never uses files except [
   files.read,
   file_changes.Snapshot.replace_if_unchanged,
@@ -37,7 +38,7 @@ claim never uses files except [
   io.remove_folder_if_empty,
 ]
 
-claim never uses io.save_private except [drafts.save, user.any_editor]
+claim never uses io.save_private except [drafts.save, drafts.add_start, user.any_editor]
 claim never uses io.remove except [drafts.discard, user.any_editor]
 claim before drafts.discard inside command.run { true }
 

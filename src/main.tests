@@ -97,12 +97,19 @@ test "earlier edits stay, unless they're undone or had no effect" with scenarios
   })
 }
 
-// Expects that the run failed for this reason, and returns the draft that its message names.
+fn draft_path(result: CommandResult) -> Text {
+  (_, path) = result.stderr.trim_end().cut_text(". Your draft is kept in ")
+  path else panic("no draft is named in: {result.stderr}")
+}
+
+// Expects that the run failed for this reason, and returns the draft that its message names. That
+// draft's start has to be what the editor was shown.
 fn draft_after(result: CommandResult, reason: Str, exit_code: Int = 1) -> Text? {
-  (message, path) = result.stderr.trim_end().cut_text(". Your draft is kept in ")
-  expect message == "edit-tree: {reason}"
+  path = draft_path(result)
+  expect result.stderr == "edit-tree: {reason}. Your draft is kept in {path}\n"
   expect result.exit_code == exit_code
-  read_file(try path)
+  expect read_file("{path}.start") == read_file("/tmp/editor/shown")
+  read_file(path)
 }
 
 // Starts the command, and returns while its editor is open.
@@ -185,7 +192,7 @@ test "a signal stops the editor, and the draft is kept, changed or not" with sce
 }
 
 // Sends the signal twice, starting this long after the editor has closed. The disk takes a second
-// for each sync: of the draft, of its name, of the new overlay and of its name.
+// for each sync, and the draft, its start and the new overlay each have two: the file and its name.
 fn interrupt_saving(signal: unix.SignalKind, delay: Duration) -> CommandResult {
   write_file("machine.json", `{}`)
   will_type(`{"a": 1}`)
@@ -200,7 +207,7 @@ fn interrupt_saving(signal: unix.SignalKind, delay: Duration) -> CommandResult {
 
 test "signals before the overlay is replaced leave it alone, and keep the draft" with scenarios {
   signal = each(unix.SignalKind.term, :hup, :int, :quit)
-  delay = each(500ms, 1500ms, 2500ms)
+  delay = each(500ms, 1500ms, 2500ms, 3500ms, 4500ms)
   with_tool(() => {
     result = interrupt_saving(signal, delay)
     expect draft_after(result, "stopped by a signal", signal.exit_code()) == `{"a": 1}`
@@ -211,7 +218,7 @@ test "signals before the overlay is replaced leave it alone, and keep the draft"
 test "after it's replaced, they don't stop the command from saying so" with scenarios {
   signal = each(unix.SignalKind.term, :hup, :int, :quit)
   with_tool(() => {
-    result = interrupt_saving(signal, 3500ms)
+    result = interrupt_saving(signal, 5500ms)
     expect result.exit_code == signal.exit_code() and result.stderr == "Wrote machine.json.\n"
     expect json_in("machine.json") == `{"a":1,"db":{"$remove":true},"debug":{"$remove":true}}`
   })
@@ -252,7 +259,7 @@ test "a draft that can't be saved is printed" with scenarios {
 }
 
 // Saves an edit on a disk that fails after this many syncs. The first two are of the draft and its
-// name, and the next two of the new overlay and its name.
+// name, the next two of its start and that name, and the last two of the new overlay and its name.
 fn save_on_failing_disk(good_syncs: Int) -> CommandResult {
   write_file("empty.json", `{}`)
   write_file("machine.json", `{}`)
@@ -272,8 +279,19 @@ test "a draft that may not have reached the disk is printed" with scenarios {
   })
 }
 
+test "a draft whose start may not have reached the disk is kept, with a warning" with scenarios {
+  good_syncs = each(2, 3)
+  with_tool(() => {
+    result = save_on_failing_disk(good_syncs)
+    expect result.exit_code == 1
+    expect result.stderr.contains("start can't be saved: {draft_path(result)}.start: ")
+    expect read_file(draft_path(result)) == `{"a": 1}`
+    expect json_in("machine.json") == `{}`
+  })
+}
+
 test "an overlay that may not have reached the disk isn't reported as written" with scenarios {
-  (good_syncs, left) = each((2, `{}`), (3, `{"a":1}`))
+  (good_syncs, left) = each((4, `{}`), (5, `{"a":1}`))
   with_tool(() => {
     reason = "can't write the overlay: machine.json: the system reported an error"
     expect draft_after(save_on_failing_disk(good_syncs), reason) == `{"a": 1}`

@@ -38,6 +38,8 @@ for ending in 'exit 1' 'kill -9 $$'; do
   printf '%s\n' 'echo "{}" > "$1"' "$ending" > editor.sh
   edit 1 'sh editor.sh'
   [ "$(cat "$(draft_path)")" = '{}' ]
+  grep -q 6432 "$(draft_path).start"
+  ls -l "$(draft_path).start" | grep -q '^-rw-------'
 done
 expect_overlay "$written"
 
@@ -60,6 +62,7 @@ expect_overlay "$written"
 draft=$(draft_path)
 cmp edited.json "$draft"
 ls -l "$draft" | grep -q '^-rw-------'
+ls -l "$draft.start" | grep -q '^-rw-------'
 sed 's/,}/}/' edited.json > "$draft"
 chmod 600 machine.json
 edit 0 "cp $draft"

@@ -55,8 +55,10 @@ def expect_draft(kind, is_time):
     reason, _, draft = message.strip().partition(". Your draft is kept in ")
     assert reason == "edit-tree: stopped by a signal", message
     assert Path(draft).read_text() == EDITED
+    assert Path(f"{draft}.start").read_text() == "{}\n"
     assert not Path("overlay.json").exists()
     Path(draft).unlink()
+    Path(f"{draft}.start").unlink()
 
 
 Path("base.json").write_text("{}")
@@ -74,4 +76,5 @@ with start() as killed:
     killed.kill()
 
 assert [draft.read_text() == EDITED for draft in Path("drafts").glob("*draft*.json")] == [True]
+assert [file.read_text() for file in Path("drafts").glob("*draft*.json.start")] == ["{}\n"]
 assert not Path("overlay.json").exists()

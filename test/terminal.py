@@ -93,8 +93,11 @@ class Session:
 
 def expect_only_draft(draft):
     assert draft.read_text() == '{"a": 2}'
+    start = Path(f"{draft}.start")
+    assert json.loads(start.read_text()) == {"a": 1}
     assert not Path("overlay.json").exists()
     draft.unlink()
+    start.unlink()
     if draft.parent.name != "drafts":
         draft.parent.rmdir()
     assert os.listdir("drafts") == []

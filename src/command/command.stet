@@ -114,8 +114,10 @@ pub fn run(options: Options) fails Failure {
 
   opened = read_layers(options) catch e { fail Failure.not_started(e.message) }
   shown = overlay.apply(opened.base, opened.overlay)
-  text = run_editor(tree.render(shown))
-  draft = drafts.save(text)
+  start = tree.render(shown)
+  text = run_editor(start, start)
+  draft = drafts.save(text, start)
+  drop(start)
   save_edit(options, opened, shown, text) catch e {
     reason = if tasks.is_canceled() { "stopped by a signal" } else { e.reason }
     fail Failure.not_saved("{reason}. {drafts.keep(draft, text)}")
@@ -140,8 +142,8 @@ fn read_layers(options: Options) -> Layers {
   layers.read(options.base, options.lower, options.overlay)
 }
 
-// Returns the text that the user saved.
-fn run_editor(text: Str) -> Text {
+// Returns the text that the user saved. If the editor fails, its draft gets this start.
+fn run_editor(text: Str, start: Str) -> Text {
   folder = drafts.make_editor_folder() catch e {
     fail Failure.not_started("can't make a temporary folder: {e.unquoted()}")
   }
@@ -155,10 +157,14 @@ fn run_editor(text: Str) -> Text {
   match outcome {
     :saved(edited) => edited
     :no_editor => fail Failure.not_started("set VISUAL or EDITOR to your editor")
-    :failed(status) =>
-      fail Failure.not_saved("{editor_problem(status)}. {drafts.keep(drafts.save(text), text)}")
-    :draft_left(path, status) =>
-      fail Failure.not_saved("{editor_problem(status)}. {drafts.kept_in(path)}")
+    :failed(status) => {
+      draft = drafts.save(text, start)
+      fail Failure.not_saved("{editor_problem(status)}. {drafts.keep(draft, text)}")
+    }
+    :draft_left(path, status) => {
+      draft = drafts.add_start(path, start)
+      fail Failure.not_saved("{editor_problem(status)}. {draft.whereabouts()}")
+    }
   }
 }
 

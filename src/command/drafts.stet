@@ -1,27 +1,43 @@
-// Keeps an edit on disk until it has become an overlay.
+// Keeps an edit on disk until it has become an overlay. Beside each draft is its start, which holds
+// the tree that the edit began from.
 import codec
 import file_details
 import io
 import tasks
 
-internal type Draft = saved(Path) | unsaved(io.Error)
+internal data Draft { path: Path, state: State }
+internal type State = saved | without_start(io.Error) | unsaved(io.Error)
 
-// Settings may be secret, so only this user can read the file.
-internal fn save(text: Str) -> Draft {
+internal fn save(text: Str, start: Str) -> Draft {
   // It's saved under a random name in the temporary folder, and so not over a file of the user's.
   claim before io.save_private(path, _) {
     any io.temp_folder returned folder {
-      any Random.bytes(count) returned id { count == 8 and path == draft_path(folder, id) }
+      any Random.bytes(count) returned id {
+        count == 8
+          and (path == draft_path(folder, id) or path == start_path(draft_path(folder, id)))
+      }
     }
   }
 
+  // The text goes first, since the editor's file is gone and this is the only copy.
   path = draft_path(io.temp_folder(), Random.bytes(8))
+  save_file(path, text) catch e { return Draft { path, state: :unsaved(e) } }
 
-  // A signal may be the very reason for the draft, so it mustn't cancel this.
-  tasks.uncanceled(forever, () => io.save_private(path, text)) catch e { return :unsaved(e) }
-
-  :saved(path)
+  add_start(path, start)
 }
+
+// Makes a draft of a file that already holds the edit.
+internal fn add_start(path: Path, start: Str) -> Draft {
+  save_file(start_path(path), start) catch e { return Draft { path, state: :without_start(e) } }
+
+  Draft { path, state: :saved }
+}
+
+// Settings may be secret, so only this user can read the file. A signal may be the very reason for
+// the draft, so it mustn't cancel this.
+fn save_file(path: Path, text: Str) { tasks.uncanceled(forever, () => io.save_private(path, text)) }
+
+internal fn start_path(draft: Path) -> Path { "{draft}.start" }
 
 fn draft_path(folder: Path, id: [u8]) -> Path {
   name = "edit-tree-draft-{codec.hex(id)}.json"
@@ -30,25 +46,31 @@ fn draft_path(folder: Path, id: [u8]) -> Path {
 
 // Leaves the draft of this text to the user, and returns the words that tell them where it is.
 internal fn keep(draft: Draft, text: Str) -> Text {
-  match draft {
-    :saved(path) => kept_in(path)
-    :unsaved(problem) => {
-      // The editor's file is gone, so this is the only copy.
-      io.print_error(text)
+  // The editor's file is gone, so this is the only copy.
+  if draft.state is :unsaved(_) { io.print_error(text) }
+
+  draft.whereabouts()
+}
+
+internal fn Draft.whereabouts(self) -> Text {
+  kept = "Your draft is kept in {@path.display()}"
+  match @state {
+    :saved => kept
+    :without_start(problem) => "The draft's start can't be saved: {problem.unquoted()}. {kept}"
+    :unsaved(problem) =>
       "Your draft is printed above, since it can't be saved: {problem.unquoted()}"
-    }
   }
 }
 
-internal fn kept_in(path: Path) -> Text { "Your draft is kept in {path.display()}" }
-
+// Even a save that failed may have left its file, so this doesn't go by the draft's state.
 internal fn discard(draft: Draft) {
-  claim before io.remove(removed, _) { draft is :saved(path) and path == removed }
-
-  :saved(path) = draft else return
+  claim before io.remove(removed, _) { removed == draft.path or removed == start_path(draft.path) }
 
   // The overlay has been written, so a draft that stays behind is no reason to fail.
-  as_cleanup(() => io.remove(path, durable: false)) catch _ {}
+  as_cleanup(() => {
+    io.remove(draft.path, durable: false)
+    io.remove(start_path(draft.path), durable: false)
+  }) catch _ {}
 }
 
 // Makes a folder for the editor's file, which is a draft too. An editor may replace that file with
