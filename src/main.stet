@@ -5,6 +5,7 @@ import file_changes
 import file_details
 import io
 import system
+import tree
 import user
 import command/drafts
 import command/stopping
@@ -13,8 +14,12 @@ import overlay/reproduction
 // An overlay is only written if those very bytes passed the check against what the editor saved.
 claim before file_changes.Snapshot.replace_if_unchanged(_, _, bytes, _) {
   any user.any_editor(_, _, _) returned outcome {
-    any reproduction.passes(_, _, overlay_text, edited_text) returned passed {
-      passed and bytes == overlay_text.bytes and outcome is :saved(text) and text == edited_text
+    any reproduction.passes(_, _, overlay_text, edited) returned passed {
+      passed
+        and bytes == overlay_text.bytes
+        and outcome is :saved(text)
+        and tree.parse(text) returns parsed
+        and identical(parsed, edited)
     }
   }
 }

@@ -55,11 +55,12 @@ pub fn run(options: Options) fails Failure {
   // The written bytes hold the smallest overlay that turns the base into what the user saved. That
   // base includes the lower overlays, and was the same each time that the files were read.
   claim before file_changes.Snapshot.replace_if_unchanged(_, _, bytes, _) {
-    any reproduction.passes(base, _, overlay_text, edited_text) returned true {
+    any reproduction.passes(base, _, overlay_text, edited) returned true {
       bytes == overlay_text.bytes
         and last user.any_editor returned :saved(edited_text)
         and overlay_file.parse(overlay_text) returns written
-        and tree.parse(edited_text) returns edited
+        and tree.parse(edited_text) returns parsed
+        and identical(parsed, edited)
         and overlay.is_smallest_for(base, written, edited)
         and every layers.read returned found { identical(found.base, base) or found.base == base }
     }
@@ -181,7 +182,7 @@ fn save_edit(options: Options, opened: Layers, shown: Tree, text: Str) {
   edited = parse_edit(text)
   derived = overlay.derive(opened.base, edited)
   derived_text = text_for(derived, opened)
-  if not reproduction.passes(opened.base, derived, derived_text, text) {
+  if not reproduction.passes(opened.base, derived, derived_text, edited) {
     fail Refusal { reason: "the derived overlay doesn't read back as the edited tree" }
   }
 

@@ -1,17 +1,15 @@
-// The last check before an overlay is written. It starts from the texts, so it covers the parsing
-// and the rendering, which the proofs about `derive` don't.
+// The last check before an overlay is written. It starts from the overlay's text, so it covers the
+// rendering and the parsing, which the proofs about `derive` don't.
 pub module
 
 import tree { Tree }
 import ./overlay { Overlay }
 import ./overlay_file
 
-// Whether both texts parse, and the overlay is the derived one, and turns the base into the edited
-// tree.
-pub fn passes(base: Tree, take derived: Overlay, overlay_text: Str, edited_text: Str) -> Bool {
+// Whether the text parses, and is the derived overlay, and turns the base into the edited tree.
+pub fn passes(base: Tree, take derived: Overlay, overlay_text: Str, edited: Tree) -> Bool {
   claim result
     == (overlay_file.parse(overlay_text) returns written
-      and tree.parse(edited_text) returns edited
       and written == old derived
       and overlay.apply(base, written) == edited)
 
@@ -20,7 +18,6 @@ pub fn passes(base: Tree, take derived: Overlay, overlay_text: Str, edited_text:
 
   // This is where a run needs the most memory, so free what it can.
   drop(derived)
-  edited = tree.parse(edited_text) catch _ { return false }
   overlay.apply(base, written) == edited
 }
 
@@ -30,19 +27,18 @@ test "only an overlay that gives the edited tree passes" {
     (`{"a": [2, 1]}`, `{"a": [2, 1]}`, false),
     (`{"b": {"$remove": true}}`, `{"a": [2, 1]}`, false),
     (`{`, `{"a": [1, 2], "b": 1}`, false),
-    (`{}`, `{`, false),
   )
 
   base = tree.parse(`{"a": [1, 2], "b": 1}`)
   derived = overlay_file.parse(overlay_text) catch _ { Overlay() }
-  expect passes(base, derived, overlay_text, edited_text) == is_right
+  expect passes(base, derived, overlay_text, tree.parse(edited_text)) == is_right
 }
 
 test "an overlay with a needless entry doesn't pass, though it gives the edited tree" {
   needless = each(`"a": 1`, `"z": {"$remove": true}`, `"g": {}`, `"g": {"x": 1}`)
   base = tree.parse(`{"a": 1, "b": 1, "g": {"x": 1}}`)
-  edited = `{"a": 1, "b": 2, "g": {"x": 1}}`
-  derived = overlay.derive(base, tree.parse(edited))
+  edited = tree.parse(`{"a": 1, "b": 2, "g": {"x": 1}}`)
+  derived = overlay.derive(base, edited)
   expect passes(base, derived, `{"b": 2}`, edited)
   expect not passes(base, derived, "\{\"b\": 2, {needless}}", edited)
 }
