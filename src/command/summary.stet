@@ -2,8 +2,6 @@
 import overlay { Overlay }
 import tree { Tree }
 
-const plain_key_bytes = ascii_set_where(c => c is 'a'..='z' | 'A'..='Z' | '0'..='9' | '_' | '-')
-
 // Returns a line for each key that was added (+), changed (~) or deleted (-), in the editor's
 // order.
 internal fn describe_edit(shown: Tree, edited: Tree) -> Text {
@@ -17,7 +15,7 @@ internal fn describe_edit(shown: Tree, edited: Tree) -> Text {
 
 fn add_lines(edit lines: Text, prefix: Str, shown: Tree, edited: Tree, changes: Overlay) {
   for key in changes.keys().sorted() {
-    path = prefix + path_step(key)
+    path = prefix + tree.path_step(key)
     if not shown.has(key) {
       lines.add("+ {path}: {tree.render_line(edited[key])}\n")
     } else if not edited.has(key) {
@@ -30,12 +28,6 @@ fn add_lines(edit lines: Text, prefix: Str, shown: Tree, edited: Tree, changes: 
       lines.add("~ {path}: {tree.render_line(shown[key])} -> {tree.render_line(edited[key])}\n")
     }
   }
-}
-
-// Quotes tell the key "a.b" from the key b inside a.
-fn path_step(key: Str) -> Text {
-  is_plain = not key.is_empty() and key.bytes.all(byte => plain_key_bytes.has(byte))
-  if is_plain { key } else { tree.render_key(key) }
 }
 
 // The written overlay lacks any entries of the old one that had no effect. The user can't see those

@@ -21,6 +21,8 @@ const max_levels = 10_000
 // it appears in text that was rendered and then edited, a character has been lost.
 pub const replacement_character = "\u{fffd}"
 
+const plain_key_bytes = ascii_set_where(c => c is 'a'..='z' | 'A'..='Z' | '0'..='9' | '_' | '-')
+
 pub fn parse(source: Str) -> Tree fails Malformed {
   // The library would refuse a repeated key without saying which it is.
   options = json.Options { max_depth: max_levels, allow_duplicates: true }
@@ -82,6 +84,12 @@ pub fn render_line(value: Value) -> Text {
 
 // Returns the key in quotes, which is safe to print.
 pub fn render_key(key: Str) -> Text { escape_unsafe(json.quote(key)) }
+
+// Returns the key as it's spelled in a path, where quotes tell the key "a.b" from the key b in a.
+pub fn path_step(key: Str) -> Text {
+  is_plain = not key.is_empty() and key.bytes.all(byte => plain_key_bytes.has(byte))
+  if is_plain { key } else { render_key(key) }
+}
 
 fn write_value(value: Value, edit out: Text) {
   match value {
