@@ -7,7 +7,8 @@ folder src/command trusted
 
 // All that this program may access. If its code needs more, stet check says what to add.
 limits src/main.stet
-  may read args
+  // The only `config` place is the start of the draft that --resume names.
+  may read args, config
   // Check warns that it can't trace DRAFT.start, which is only ever written in the temporary folder.
   may edit $--overlay, $TMPDIR, /tmp
   // The editor is whatever VISUAL or EDITOR names.

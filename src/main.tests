@@ -103,12 +103,18 @@ fn draft_path(result: CommandResult) -> Text {
 }
 
 // Expects that the run failed for this reason, and returns the draft that its message names. That
-// draft's start has to be what the editor was shown.
-fn draft_after(result: CommandResult, reason: Str, exit_code: Int = 1) -> Text? {
+// draft's start has to match the `start` file, which by default is what the editor was shown.
+fn draft_after(
+  result: CommandResult,
+  reason: Str,
+  exit_code: Int = 1,
+  start: Str = "/tmp/editor/shown",
+) -> Text? {
   path = draft_path(result)
-  expect result.stderr == "edit-tree: {reason}. Your draft is kept in {path}\n"
+  expect result.stderr
+    == "edit-tree: {reason}. Use --resume to carry on. Your draft is kept in {path}\n"
   expect result.exit_code == exit_code
-  expect read_file("{path}.start") == read_file("/tmp/editor/shown")
+  expect read_file("{path}.start") == read_file(start)
   read_file(path)
 }
 
@@ -284,7 +290,7 @@ test "a draft whose start may not have reached the disk is kept, with a warning"
   with_tool(() => {
     result = save_on_failing_disk(good_syncs)
     expect result.exit_code == 1
-    expect result.stderr.contains("start can't be saved: {draft_path(result)}.start: ")
+    expect result.stderr.contains("--resume needs can't be saved: {draft_path(result)}.start: ")
     expect read_file(draft_path(result)) == `{"a": 1}`
     expect json_in("machine.json") == `{}`
   })
@@ -397,6 +403,137 @@ test "with no editor set, it says how to choose one" with scenarios {
   scenarios.run(main, autostart: false, files: [("base.json", base)], () => {
     expect run_command("base.json -o machine.json")
       == not_started("set VISUAL or EDITOR to your editor")
+  })
+}
+
+const resume_machine = "base.json site.json -o machine.json --resume d.json"
+const clash_reason = "your changes clash with some that were made since your edit began"
+
+// Writes a draft whose edit began from the base and the site's overlay, as they are at first.
+fn write_draft(text: [u8]) {
+  write_file("d.json", text)
+  write_file("d.json.start", `{"db": {"host": "site", "port": 1}, "debug": true}`)
+}
+
+test "a draft with a typo is mended and resumed, and others' changes stay" with scenarios {
+  with_tool(() => {
+    typo = `{"db": {"host": "site", "port": 2}, "debug": true,}`
+    will_type(typo)
+    draft = draft_path(run_command(edit_machine))
+    start = read_file("{draft}.start")
+
+    write_file("site.json", `{"db": {"host": "moved"}}`)
+    write_file("machine.json", `{"debug": {"$remove": true}}`)
+    will_type(typo.replace(",}", "}"))
+    expect run_command("{edit_machine} --resume {draft}")
+      == CommandResult { stdout: "~ db.port: 1 -> 2\n", stderr: "Wrote machine.json.\n" }
+
+    expect read_file("/tmp/editor/shown") == typo
+    expect json_in("machine.json") == `{"db":{"port":2},"debug":{"$remove":true}}`
+    expect read_file(draft) == typo and read_file("{draft}.start") == start
+  })
+}
+
+test "a draft of a resumed draft undoes nobody's changes either" with scenarios {
+  with_tool(() => {
+    write_draft(`{"db": {"host": "site", "port": 2}, "debug": true}`)
+    write_file("machine.json", `{"first": 1}`)
+    process = start_editing(resume_machine)
+    write_file("machine.json", `{"first": 1, "second": 2}`)
+    result = finish(process)
+    expect draft_after(result, "machine.json changed while you were editing", start: "d.json.start")
+      == read_file("d.json")
+
+    expect run_command("{edit_machine} --resume {draft_path(result)}").exit_code == 0
+    expect json_in("machine.json") == `{"db":{"port":2},"first":1,"second":2}`
+  })
+}
+
+test "a clash is listed, and what was saved is kept as a new draft" with scenarios {
+  with_tool(() => {
+    write_draft("")
+    write_file("machine.json", `{"db": {"port": 3}, "theirs": 1}`)
+    typed = `{"db": {"host": "site", "port": 2}}`
+    will_type(typed)
+    result = run_command(resume_machine)
+    expect result.stdout == "! db.port: was 1, mine 2, theirs 3\n"
+    expect draft_after(result, clash_reason, start: "d.json.start") == typed
+    expect read_file("machine.json") == `{"db": {"port": 3}, "theirs": 1}`
+    expect read_file("d.json") == ""
+  })
+}
+
+test "however a resumed edit is stopped, its new draft has the old start" with scenarios {
+  is_changed = each(true, false)
+  is_signaled = each(true, false)
+  with_tool(() => {
+    write_draft(`{"a": 1}`)
+    write_file("machine.json", `{"theirs": 1}`)
+    if is_changed { will_type(`{"a": 2}`) }
+    if not is_signaled { write_file("/tmp/editor/fails", "") }
+    process = start_editing(resume_machine)
+    if is_signaled { process.signal(:term) }
+    result = finish(process)
+    (reason, exit_code) = if is_signaled {
+      ("the editor was stopped", 143)
+    } else {
+      ("the editor exited with code 3", 1)
+    }
+
+    expect draft_after(result, reason, exit_code, "d.json.start")
+      == if is_changed { `{"a": 2}` } else { `{"a": 1}` }
+    expect draft_path(result) != "d.json" and read_file("d.json") == `{"a": 1}`
+  })
+}
+
+test "of two resumed edits at once, the second is kept, and can then join the first"
+    with scenarios {
+  with_tool(() => {
+    write_draft("")
+    will_type(`{"db": {"host": "site", "port": 1}}`)
+    first = start_editing(resume_machine)
+    mine = `{"db": {"host": "site", "port": 2}, "debug": true}`
+    will_type(mine)
+    second = start_editing(resume_machine)
+    expect finish(first).exit_code == 0
+    result = finish(second)
+    expect draft_after(result, "machine.json changed while you were editing", start: "d.json.start")
+      == mine
+
+    expect run_command("{edit_machine} --resume {draft_path(result)}").exit_code == 0
+    expect json_in("machine.json") == `{"db":{"port":2},"debug":{"$remove":true}}`
+  })
+}
+
+test "a draft that isn't UTF-8 still opens" with scenarios {
+  with_tool(() => {
+    write_draft(concat([`{"a": "caf`, [0xe9], `"}`]))
+    will_type(`{"a": "café"}`)
+    expect run_command(resume_machine).exit_code == 0
+    expect read_file("/tmp/editor/shown") == "\{\"a\": \"caf\u{fffd}\"}"
+  })
+}
+
+test "a draft or a start that can't be used is named before the editor opens" with scenarios {
+  with_tool(() => {
+    expect run_command(resume_machine) == not_started("d.json: no such file or folder")
+    write_file("d.json", `{}`)
+    expect run_command(resume_machine) == not_started("d.json.start: no such file or folder")
+    write_file("d.json.start", "[]")
+    expect run_command(resume_machine)
+      == not_started("d.json.start must be an object at the top level")
+    write_file("d.json.start", [0xff])
+    expect run_command(resume_machine) == not_started("d.json.start: it isn't UTF-8 text")
+
+    write_draft(`{}`)
+    for file in ["d.json", "d.json.start"] {
+      expect run_command("base.json -o ./{file} --resume d.json")
+        == not_started("{file} can't be both the overlay and a draft or its start")
+    }
+
+    expect run_command("{resume_machine} --resume d.json")
+      == not_started("--resume was given twice (see --help)")
+    expect read_file("/tmp/editor/shown") == ""
   })
 }
 

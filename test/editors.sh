@@ -6,11 +6,14 @@ umask 022
 mkdir drafts
 export TMPDIR="$PWD/drafts"
 
-# edit EXIT_CODE EDITOR: edits machine.json, and leaves what was printed in the files out and err.
+# edit EXIT_CODE EDITOR [OPTION...]: edits machine.json, and leaves what was printed in the files
+# out and err.
 edit() {
-  code=0
-  EDITOR=$2 timeout 30 "$PROGRAM" base.json site.json -o machine.json > out 2> err || code=$?
-  [ "$code" = "$1" ] || { echo "$2: expected exit code $1, but got $code: $(cat err)"; exit 1; }
+  code=0 expected=$1 editor=$2
+  shift 2
+  EDITOR=$editor timeout 30 "$PROGRAM" base.json site.json -o machine.json "$@" > out 2> err ||
+    code=$?
+  [ "$code" = "$expected" ] || { echo "$editor: exit code $code, not $expected: $(cat err)"; exit 1; }
 }
 
 expect_overlay() {
@@ -55,7 +58,7 @@ edit 1 rm
 grep -q "the editor's file can't be used: $TMPDIR/" err
 expect_overlay "$written"
 
-# An edit that doesn't parse is kept privately, and can be mended and used.
+# An edit that doesn't parse is kept privately, and can be mended and resumed.
 echo '{"db": {"host": "db.paris", "port": 5432}, "debug": false,}' > edited.json
 edit 1 'cp edited.json'
 expect_overlay "$written"
@@ -63,13 +66,27 @@ draft=$(draft_path)
 cmp edited.json "$draft"
 ls -l "$draft" | grep -q '^-rw-------'
 ls -l "$draft.start" | grep -q '^-rw-------'
-sed 's/,}/}/' edited.json > "$draft"
 chmod 600 machine.json
-edit 0 "cp $draft"
+find drafts | sort > drafts.before
+edit 0 'sed -i s/,}/}/' --resume "$draft"
 expect_overlay '{"debug":false}'
+
+# That draft is left as it was, and the run leaves none of its own.
+cmp edited.json "$draft"
+find drafts | sort | diff drafts.before -
 
 # A private overlay stays private.
 ls -l machine.json | grep -q '^-rw-------'
+
+# A draft can be resumed from any folder, but neither it nor its start can be a pipe.
+mkdir elsewhere
+(TMPDIR="$PWD/elsewhere"; edit 0 'sed -i s/,}/}/' --resume "$draft")
+mkfifo pipe d.json.start
+edit 2 true --resume pipe
+grep -q "pipe isn't a regular file" err
+cp "$draft" d.json
+edit 2 true --resume d.json
+grep -q "d.json.start isn't a regular file" err
 
 # With nowhere to put the editor's file, the editor isn't opened.
 (TMPDIR="$PWD/missing"; edit 2 true)

@@ -52,7 +52,7 @@ def expect_draft(kind, is_time):
         message = program.stderr.read()
 
     assert code == -kind, (code, message)
-    reason, _, draft = message.strip().partition(". Your draft is kept in ")
+    reason, _, draft = message.strip().partition(". Use --resume to carry on. Your draft is kept in ")
     assert reason == "edit-tree: stopped by a signal", message
     assert Path(draft).read_text() == EDITED
     assert Path(f"{draft}.start").read_text() == "{}\n"

@@ -22,7 +22,7 @@ with subprocess.Popen(
     _, message = program.communicate(timeout=60)
 
 assert program.returncode == 1, message
-reason, _, draft = message.strip().partition(". Your draft is kept in ")
+reason, _, draft = message.strip().partition(". Use --resume to carry on. Your draft is kept in ")
 assert reason == "edit-tree: the base changed while you were editing", message
 assert Path(draft).read_text() == EDITED
 assert not Path("overlay.json").exists()

@@ -86,7 +86,8 @@ class Session:
 
     def expect_draft(self, code, reason):
         assert self.finish() == code, self.screen
-        _, found, path = self.screen.partition(f"edit-tree: {reason}. Your draft is kept in ")
+        message = f"edit-tree: {reason}. Use --resume to carry on. Your draft is kept in "
+        _, found, path = self.screen.partition(message)
         assert found, self.screen
         expect_only_draft(Path(path.strip()))
 

@@ -10,10 +10,12 @@ import overlay { Overlay }
 import tasks
 import tree { Tree }
 import user
+import overlay/carry
 import overlay/overlay_file
 import overlay/reproduction
 import ./drafts
 import ./layers { Layers }
+import ./resumed { Resumed }
 import ./summary
 
 // Opens BASE in your editor, merged with each LOWER overlay in order and then the --overlay. Then
@@ -22,10 +24,11 @@ pub data Options {
   base: cli.File,         // the base tree, a JSON object
   lower: List<cli.File>,  // overlays that are only read
   overlay: cli.File,      // the overlay to write, which needn't exist yet
+  resume: cli.File?,      // open this draft, and carry its changes onto the files as they are now
 }
 
 pub Options is cli.Cli {
-  base as "BASE", lower as "LOWER", overlay as "-o --overlay FILE"
+  base as "BASE", lower as "LOWER", overlay as "-o --overlay FILE", resume as "--resume DRAFT"
 }
 
 // Overlays are shared with a team, so only the user's umask limits who can read a new one.
@@ -114,12 +117,28 @@ pub fn run(options: Options) fails Failure {
   claim succeeds == file_changes.Snapshot.replace_if_unchanged returned _
 
   opened = read_layers(options) catch e { fail Failure.not_started(e.message) }
-  shown = overlay.apply(opened.base, opened.overlay)
-  start = tree.render(shown)
-  text = run_editor(start, start)
-  draft = drafts.save(text, start)
-  drop(start)
-  save_edit(options, opened, shown, text) catch e {
+  today = overlay.apply(opened.base, opened.overlay)
+  if options.resume is some(file) {
+    earlier = resumed.read(file, options.overlay) catch e { fail Failure.not_started(e.message) }
+    edit_and_save(options, opened, today, earlier.text, earlier.start_text, earlier.start)
+  } else {
+    shown = tree.render(today)
+    edit_and_save(options, opened, today, shown, shown, none)
+  }
+}
+
+// `start` is none if the edit begins now, from today's tree.
+fn edit_and_save(
+  options: Options,
+  opened: Layers,
+  today: Tree,
+  shown: Str,
+  start_text: Str,
+  start: read Tree?,
+) {
+  text = run_editor(shown, start_text)
+  draft = drafts.save(text, start_text)
+  save_edit(options, opened, today, text, start) catch e {
     reason = if tasks.is_canceled() { "stopped by a signal" } else { e.reason }
     fail Failure.not_saved("{reason}. {drafts.keep(draft, text)}")
   }
@@ -178,8 +197,9 @@ fn editor_problem(status: exec.ExitStatus) -> Text {
   }
 }
 
-fn save_edit(options: Options, opened: Layers, shown: Tree, text: Str) {
-  edited = parse_edit(text)
+fn save_edit(options: Options, opened: Layers, today: Tree, text: Str, start: read Tree?) {
+  mine = parse_edit(text)
+  edited = if start is some(began) { carry_changes(began, mine, today) } else { mine }
   derived = overlay.derive(opened.base, edited)
   derived_text = text_for(derived, opened)
   if not reproduction.passes(opened.base, derived, derived_text, edited) {
@@ -189,7 +209,7 @@ fn save_edit(options: Options, opened: Layers, shown: Tree, text: Str) {
   proof overlay.equal_to_derived_is_smallest(opened.base, overlay_file.parse(derived_text), edited)
 
   lines =
-    summary.describe_edit(shown, edited) + summary.describe_dropped(opened.base, opened.overlay)
+    summary.describe_edit(today, edited) + summary.describe_dropped(opened.base, opened.overlay)
   io.write_stdout(lines) catch e {
     fail Refusal { reason: "can't show the summary: {e.unquoted()}" }
   }
@@ -214,6 +234,16 @@ fn parse_edit(text: Str) -> Tree {
   }
 
   tree.parse(text) catch e { fail Refusal { reason: "the edited tree {e.message}" } }
+}
+
+fn carry_changes(start: Tree, mine: Tree, today: Tree) -> Tree {
+  carry.changes(start, mine, today, carry.Choices()) catch unsettled {
+    io.write_stdout(summary.describe_clashes(unsettled.clashes)) catch e {
+      fail Refusal { reason: "can't show the clashes: {e.unquoted()}" }
+    }
+
+    fail Refusal { reason: "your changes clash with some that were made since your edit began" }
+  }
 }
 
 // A file that's already right keeps its own layout. It's still written, because the run that last

@@ -55,10 +55,11 @@ internal fn keep(draft: Draft, text: Str) -> Text {
 internal fn Draft.whereabouts(self) -> Text {
   kept = "Your draft is kept in {@path.display()}"
   match @state {
-    :saved => kept
-    :without_start(problem) => "The draft's start can't be saved: {problem.unquoted()}. {kept}"
+    :saved => "Use --resume to carry on. {kept}"
+    :without_start(problem) =>
+      "The start that --resume needs can't be saved: {problem.unquoted()}. {kept}"
     :unsaved(problem) =>
-      "Your draft is printed above, since it can't be saved: {problem.unquoted()}"
+      "Your draft is printed above, since it can't be saved for --resume: {problem.unquoted()}"
   }
 }
 

@@ -41,7 +41,7 @@ fn read_files(base_file: cli.File, lower: [cli.File], top: cli.File) -> Layers {
     spec stages = stages + [base]
   }
 
-  refuse_special_file(top)
+  refuse_special_file(top.path(), top.text())
   snapshot = file_changes.snapshot(top.path())
   top_overlay = if snapshot.bytes is some(bytes) {
     parse_file(top, bytes, overlay_file.parse)
@@ -53,7 +53,7 @@ fn read_files(base_file: cli.File, lower: [cli.File], top: cli.File) -> Layers {
 }
 
 fn read_below(file: cli.File, top: cli.File) -> List<u8> {
-  refuse_special_file(file)
+  refuse_special_file(file.path(), file.text())
 
   // Writing the overlay would change the base that it was derived for.
   if io.is_same_file(file.path(), top.path()) {
@@ -64,9 +64,9 @@ fn read_below(file: cli.File, top: cli.File) -> List<u8> {
 }
 
 // Reading a pipe or a terminal may wait forever, and each file is read again after the edit.
-fn refuse_special_file(file: cli.File) {
-  if io.stat(file.path()) is some(found) and found.kind != :file {
-    fail BadFile { message: "{file.text()} isn't a regular file" }
+internal fn refuse_special_file(path: Path, name: Str) {
+  if io.stat(path) is some(found) and found.kind != :file {
+    fail BadFile { message: "{name} isn't a regular file" }
   }
 }
 

@@ -1,6 +1,7 @@
 // What the user is told about their edit.
 import overlay { Overlay }
-import tree { Tree }
+import tree { Tree, Value }
+import overlay/carry { Clash }
 
 // Returns a line for each key that was added (+), changed (~) or deleted (-), in the editor's
 // order.
@@ -28,6 +29,19 @@ fn add_lines(edit lines: Text, prefix: Str, shown: Tree, edited: Tree, changes: 
       lines.add("~ {path}: {tree.render_line(shown[key])} -> {tree.render_line(edited[key])}\n")
     }
   }
+}
+
+internal fn describe_clashes(clashes: [Clash]) -> Text {
+  var lines = ""
+  for Clash { path, start, mine, theirs } in clashes {
+    lines.add("! {path}: was {side(start)}, mine {side(mine)}, theirs {side(theirs)}\n")
+  }
+
+  lines
+}
+
+fn side(value: Value?) -> Text {
+  if value is some(present) { tree.render_line(present) } else { "(absent)" }
 }
 
 // The written overlay lacks any entries of the old one that had no effect. The user can't see those

@@ -1,0 +1,43 @@
+// Reads the draft that --resume names, and its start.
+import cli
+import io
+import settings
+import tree { Tree }
+import ./command
+import ./layers { BadFile }
+
+internal data Resumed { text: Text, start_text: Text, start: Tree }
+
+internal fn read(draft: cli.File, top: cli.File) -> Resumed fails BadFile {
+  read_files(draft.path(), top) catch io.Error(e) { fail BadFile { message: e.unquoted() } }
+}
+
+fn read_files(draft: Path, top: cli.File) -> Resumed {
+  // As after the editor, a byte that isn't UTF-8 becomes U+FFFD, which can still be mended.
+  text = read_file(draft, top).utf8_lossy()
+  path = given_start_path()
+  start_text = read_file(path, top).into_text() else fail io.error(path, :not_utf8)
+  start = tree.parse(start_text) catch e {
+    fail BadFile { message: "{path.display()} {e.message}" }
+  }
+
+  Resumed { text, start_text, start }
+}
+
+fn read_file(path: Path, top: cli.File) -> List<u8> {
+  layers.refuse_special_file(path, path.display())
+  if io.is_same_file(path, top.path()) {
+    fail BadFile { message: "{path.display()} can't be both the overlay and a draft or its start" }
+  }
+
+  io.read(path)
+}
+
+// No argument names the start, so `may read args` doesn't cover it. A path that's read inside
+// `settings.load` is covered by `may read config`, which saves allowing every file.
+fn given_start_path() -> Path {
+  settings.load(() => {
+    options = cli.given<command.Options>() catch _ { return none }
+    Path.read("{(try options.resume).text()}.start")
+  }) else panic("the command line has already been read, and has --resume")
+}
