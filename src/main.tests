@@ -537,6 +537,86 @@ test "a draft or a start that can't be used is named before the editor opens" wi
   })
 }
 
+// There's no editor here.
+fn with_files(files: [(Str, [u8])], scene: fn()) {
+  scenarios.run(main, autostart: false, files: files, scene)
+}
+
+const resume_as_is = "base.json -o m.json --resume d.json --no-edit"
+
+test "with --no-edit, the draft counts as saved, and resuming it again changes nothing"
+    with scenarios {
+  start = `{"allow": ["10.0.0.1", "10.0.0.9"], "db": {"host": "db.paris", "port": 5432}, `
+    + `"debug": true, "tls": {"min": "1.2"}}`
+  today = `{"allow": ["10.0.0.1"], "db": {"host": "localhost", "port": 5432}, `
+    + `"tls": {"min": "1.3"}, "trace": false}`
+  draft = start.replace("5432", "6432")
+  with_files([("base.json", today), ("d.json.start", start), ("d.json", draft)], () => {
+    write_file("site.json", `{"db": {"host": "db.paris"}}`)
+    for stdout in ["~ db.port: 5432 -> 6432\n", "No changes.\n"] {
+      expect run_command("base.json site.json -o m.json --resume d.json --no-edit")
+        == CommandResult { stdout, stderr: "Wrote m.json.\n" }
+      expect json_in("m.json") == `{"db":{"port":6432}}`
+      expect read_file("d.json") == draft and read_file("d.json.start") == start
+    }
+  })
+}
+
+test "the summary of a resumed edit compares it with today's tree" with scenarios {
+  start = `{"debug": true, "name": "x", "proxy": false, "workers": 4}`
+  with_files([("base.json", start), ("d.json.start", start)], () => {
+    write_file(
+      "m.json",
+      `{"name": {"$remove": true}, "proxy": {"host": "p1", "tls": true}, "workers": 4}`,
+    )
+    write_file("d.json", `{"name": "x", "proxy": {"port": 3128, "tls": true}, "workers": 4}`)
+    expect run_command(resume_as_is) == CommandResult {
+      stdout: "- debug: true\n+ proxy.port: 3128\nDropping 1 overlay entry that had no effect.\n",
+      stderr: "Wrote m.json.\n",
+    }
+
+    expect json_in("m.json")
+      == `{"debug":{"$remove":true},"name":{"$remove":true},`
+        + `"proxy":{"host":"p1","port":3128,"tls":true}}`
+  })
+}
+
+fn kept_in_draft(reason: Str, stdout: Str = "") -> CommandResult {
+  stderr = "edit-tree: {reason}. Use --resume to carry on. Your draft is kept in d.json\n"
+  CommandResult { exit_code: 1, stdout, stderr }
+}
+
+test "with --no-edit, a refusal names the draft itself, and makes no new one" with scenarios {
+  with_files([("base.json", `{"a": 1}`), ("d.json.start", `{"a": 1}`)], () => {
+    write_file("d.json", `{"a": 2,}`)
+    expect run_command(resume_as_is)
+      == kept_in_draft("the edited tree must be JSON, but has a syntax error at byte 8")
+    expect scenarios.count_files_containing(`"a": 2`) == 1
+
+    write_file("d.json", concat([`{"a": "caf`, [0xe9], `"}`]))
+    expect run_command(resume_as_is)
+      == kept_in_draft(`the edited tree wasn't saved as UTF-8 (if you mean U+FFFD, write \ufffd)`)
+    expect read_file("m.json") is none
+  })
+}
+
+test "whatever fails, a resumed overlay is the old one or the new one, and the draft stays"
+    with scenarios {
+  with_tool(() => {
+    write_file("machine.json", `{"theirs": 1}`)
+    write_draft(`{"a": 1}`)
+    check_all_or_nothing("{resume_machine} --no-edit")
+  })
+}
+
+test "the options for resuming need --resume" with scenarios {
+  with_tool(() => {
+    expect run_command("{edit_machine} --no-edit")
+      == not_started("--no-edit needs --resume (see --help)")
+    expect read_file("/tmp/editor/shown") == ""
+  })
+}
+
 type LowerOverlays = List<Puts> where it.size <= 3
 
 // What the overlay's file holds at first. A tidy overlay has no entry without an effect.

@@ -25,7 +25,8 @@ pub data Options {
   lower: List<cli.File>,  // overlays that are only read
   overlay: cli.File,      // the overlay to write, which needn't exist yet
   resume: cli.File?,      // open this draft, and carry its changes onto the files as they are now
-}
+  no_edit: Bool,          // take the draft as it is, and open no editor
+} where resume is not none or not no_edit, "--no-edit needs --resume"
 
 pub Options is cli.Cli {
   base as "BASE", lower as "LOWER", overlay as "-o --overlay FILE", resume as "--resume DRAFT"
@@ -39,6 +40,11 @@ pub type Failure = not_started(Text) | not_saved(Text)
 
 // Why a saved edit didn't become an overlay.
 data Refusal { reason: Text }
+
+// After a signal, whichever step comes next fails, and its own reason would mislead.
+fn Refusal.explained(self) -> Text {
+  if tasks.is_canceled() { "stopped by a signal" } else { @reason }
+}
 
 pub fn run(options: Options) fails Failure {
   // The editor shows the files that the command line names, merged in order.
@@ -120,7 +126,13 @@ pub fn run(options: Options) fails Failure {
   today = overlay.apply(opened.base, opened.overlay)
   if options.resume is some(file) {
     earlier = resumed.read(file, options.overlay) catch e { fail Failure.not_started(e.message) }
-    edit_and_save(options, opened, today, earlier.text, earlier.start_text, earlier.start)
+    if options.no_edit {
+      save_edit(options, opened, today, earlier.text, earlier.start) catch e {
+        fail Failure.not_saved("{e.explained()}. {drafts.kept_in(file.path())}")
+      }
+    } else {
+      edit_and_save(options, opened, today, earlier.text, earlier.start_text, earlier.start)
+    }
   } else {
     shown = tree.render(today)
     edit_and_save(options, opened, today, shown, shown, none)
@@ -139,8 +151,7 @@ fn edit_and_save(
   text = run_editor(shown, start_text)
   draft = drafts.save(text, start_text)
   save_edit(options, opened, today, text, start) catch e {
-    reason = if tasks.is_canceled() { "stopped by a signal" } else { e.reason }
-    fail Failure.not_saved("{reason}. {drafts.keep(draft, text)}")
+    fail Failure.not_saved("{e.explained()}. {drafts.keep(draft, text)}")
   }
 
   drafts.discard(draft)

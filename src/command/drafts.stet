@@ -53,15 +53,18 @@ internal fn keep(draft: Draft, text: Str) -> Text {
 }
 
 internal fn Draft.whereabouts(self) -> Text {
-  kept = "Your draft is kept in {@path.display()}"
   match @state {
-    :saved => "Use --resume to carry on. {kept}"
+    :saved => kept_in(@path)
     :without_start(problem) =>
-      "The start that --resume needs can't be saved: {problem.unquoted()}. {kept}"
+      "The start that --resume needs can't be saved: {problem.unquoted()}. {location(@path)}"
     :unsaved(problem) =>
       "Your draft is printed above, since it can't be saved for --resume: {problem.unquoted()}"
   }
 }
+
+internal fn kept_in(path: Path) -> Text { "Use --resume to carry on. {location(path)}" }
+
+fn location(path: Path) -> Text { "Your draft is kept in {path.display()}" }
 
 // Even a save that failed may have left its file, so this doesn't go by the draft's state.
 internal fn discard(draft: Draft) {
