@@ -407,7 +407,9 @@ test "with no editor set, it says how to choose one" with scenarios {
 }
 
 const resume_machine = "base.json site.json -o machine.json --resume d.json"
-const clash_reason = "your changes clash with some that were made since your edit began"
+
+const clash_reason = "your changes clash with others made since your edit began. "
+  + "Settle each clash with --mine PATH or --theirs PATH"
 
 // Writes a draft whose edit began from the base and the site's overlay, as they are at first.
 fn write_draft(text: [u8]) {
@@ -609,10 +611,64 @@ test "whatever fails, a resumed overlay is the old one or the new one, and the d
   })
 }
 
+test "each clash is listed until --mine or --theirs names its very path" with scenarios {
+  start = `{"allow": ["a"], "cache": {"ttl": 60}, "db": {"pool": 5, "port": 5432}, `
+    + `"log": {"level": "info"}}`
+  mine = `{"a.b": 1, "allow": ["a", "b"], "db": {"pool": 8, "port": 6432}, `
+    + `"log": {"level": "debug"}}`
+  theirs =
+    `{"a.b": null, "allow": ["a", "c"], "cache": {"ttl": 90}, ` + `"db": {"pool": 5, "port": 7000}}`
+  clashes = [
+    `! "a.b": was (absent), mine 1, theirs null`,
+    `! allow: was ["a"], mine ["a","b"], theirs ["a","c"]`,
+    `! cache: was {"ttl":60}, mine (absent), theirs {"ttl":90}`,
+    `! db.port: was 5432, mine 6432, theirs 7000`,
+    `! log: was {"level":"info"}, mine {"level":"debug"}, theirs (absent)`,
+  ]
+
+  with_files([("base.json", theirs), ("d.json.start", start), ("d.json", mine)], () => {
+    expect run_command(resume_as_is) == kept_in_draft(clash_reason, clashes.join("\n") + "\n")
+
+    settle_three = "{resume_as_is} --mine cache --theirs allow --theirs log"
+    expect run_command("{settle_three} --mine a.b --mine db")
+      == kept_in_draft(clash_reason, "{clashes[0]}\n{clashes[3]}\n")
+    expect read_file("m.json") is none
+
+    expect run_command(settle_three + ` --mine '"a.b"' --theirs db.port --theirs db.pool`)
+      == CommandResult {
+        stdout: "~ \"a.b\": null -> 1\n- cache: \{\"ttl\":90}\n~ db.pool: 5 -> 8\n",
+        stderr: "Wrote m.json.\n",
+      }
+
+    expect json_in("m.json") == `{"a.b":1,"cache":{"$remove":true},"db":{"pool":8}}`
+  })
+}
+
+test "any clash can be named as it was printed" with scenarios {
+  key = each("-x", "--help", "", "a b", "é", "\"\\", "\n", "\u{fffd}", "\u{10fee9}")
+  with_files([("d.json.start", `{}`)], () => {
+    write_file("base.json", "\{{json.quote(key)}: 1}")
+    write_file("d.json", "\{{json.quote(key).replace("\u{fffd}", `\ufffd`)}: 2}")
+    path = run_command(resume_as_is).stdout.trim_prefix("! ").cut(':').0
+    expect run_command("{resume_as_is} --mine '{path}' --mine '{path}'").stdout
+      == "~ {path}: 1 -> 2\n"
+  })
+}
+
 test "the options for resuming need --resume" with scenarios {
+  option = each("--no-edit", "--mine a", "--theirs a")
   with_tool(() => {
-    expect run_command("{edit_machine} --no-edit")
-      == not_started("--no-edit needs --resume (see --help)")
+    expect run_command("{edit_machine} {option}")
+      == not_started("--no-edit, --mine and --theirs need --resume (see --help)")
+    expect read_file("/tmp/editor/shown") == ""
+  })
+}
+
+test "a path can't be given to both sides, even if it's no clash" with scenarios {
+  with_tool(() => {
+    write_draft(`{}`)
+    expect run_command("{resume_machine} --mine a --mine b --theirs b")
+      == not_started("a path can't be given to both --mine and --theirs (see --help)")
     expect read_file("/tmp/editor/shown") == ""
   })
 }

@@ -7,6 +7,7 @@ import file_changes
 import file_details
 import io
 import overlay { Overlay }
+import system
 import tasks
 import tree { Tree }
 import user
@@ -21,15 +22,37 @@ import ./summary
 // Opens BASE in your editor, merged with each LOWER overlay in order and then the --overlay. Then
 // rewrites that last one as the smallest overlay that gives the tree you saved.
 pub data Options {
-  base: cli.File,         // the base tree, a JSON object
+  base: cli.File,  // the base tree, a JSON object
   lower: List<cli.File>,  // overlays that are only read
-  overlay: cli.File,      // the overlay to write, which needn't exist yet
-  resume: cli.File?,      // open this draft, and carry its changes onto the files as they are now
-  no_edit: Bool,          // take the draft as it is, and open no editor
-} where resume is not none or not no_edit, "--no-edit needs --resume"
+  overlay: cli.File,  // the overlay to write, which needn't exist yet
+  resume: cli.File?,  // open this draft, and carry its changes onto the files as they are now
+  no_edit: Bool,  // take the draft as it is, and open no editor
+  mine: List<cli.AnyText>,  // settle the clash at this path by taking your side
+  theirs: List<cli.AnyText>,  // settle the clash at this path by taking the files' side
+}
+  where resume is not none or (not no_edit and mine.is_empty() and theirs.is_empty()),
+    "--no-edit, --mine and --theirs need --resume",
+    not mine.any(path => theirs.has(path)), "a path can't be given to both --mine and --theirs"
 
 pub Options is cli.Cli {
-  base as "BASE", lower as "LOWER", overlay as "-o --overlay FILE", resume as "--resume DRAFT"
+  base as "BASE",
+  lower as "LOWER",
+  overlay as "-o --overlay FILE",
+  resume as "--resume DRAFT",
+  mine as "--mine PATH",
+  theirs as "--theirs PATH"
+}
+
+fn Options.choices(self) -> carry.Choices {
+  var choices = carry.Choices()
+  for path in @mine { choices[as_typed(path)] = :mine }
+  for path in @theirs { choices[as_typed(path)] = :theirs }
+  choices
+}
+
+// Arguments escape a few private-use characters, which a key may have.
+fn as_typed(path: cli.AnyText) -> Text {
+  system.raw_name_bytes(path.text()).into_text() else path.text()
 }
 
 // Overlays are shared with a team, so only the user's umask limits who can read a new one.
@@ -210,7 +233,12 @@ fn editor_problem(status: exec.ExitStatus) -> Text {
 
 fn save_edit(options: Options, opened: Layers, today: Tree, text: Str, start: read Tree?) {
   mine = parse_edit(text)
-  edited = if start is some(began) { carry_changes(began, mine, today) } else { mine }
+  edited = if start is some(began) {
+    carry_changes(began, mine, today, options.choices())
+  } else {
+    mine
+  }
+
   derived = overlay.derive(opened.base, edited)
   derived_text = text_for(derived, opened)
   if not reproduction.passes(opened.base, derived, derived_text, edited) {
@@ -247,13 +275,16 @@ fn parse_edit(text: Str) -> Tree {
   tree.parse(text) catch e { fail Refusal { reason: "the edited tree {e.message}" } }
 }
 
-fn carry_changes(start: Tree, mine: Tree, today: Tree) -> Tree {
-  carry.changes(start, mine, today, carry.Choices()) catch unsettled {
+fn carry_changes(start: Tree, mine: Tree, today: Tree, choices: carry.Choices) -> Tree {
+  carry.changes(start, mine, today, choices) catch unsettled {
     io.write_stdout(summary.describe_clashes(unsettled.clashes)) catch e {
       fail Refusal { reason: "can't show the clashes: {e.unquoted()}" }
     }
 
-    fail Refusal { reason: "your changes clash with some that were made since your edit began" }
+    fail Refusal {
+      reason: "your changes clash with others made since your edit began. "
+        + "Settle each clash with --mine PATH or --theirs PATH",
+    }
   }
 }
 
