@@ -744,3 +744,112 @@ test "for any files and any edit, it shows, prints and writes what the model doe
     }
   })
 }
+
+// What the user says about the clashes. They take each side in turn, starting with mine if true.
+type Settling = none_of_them | all_but_one(Bool) | all(Bool)
+
+// The harm that must never happen: a side's change is lost, and no clash at or above it was named.
+fn expect_changes_kept(
+  start: Entries,
+  side: Entries,
+  result: Entries,
+  overruled: [List<model.Key>],
+) {
+  for path in model.differences(start, side) {
+    expect result.get(path) == side.get(path)
+      or overruled.any(top => model.is_at_or_below(path, top))
+  }
+}
+
+test "for any draft and any changes since, resuming prints and writes what the model does" (
+  start_puts: Puts,
+  my_puts: Puts,
+  site_puts: Puts,
+  machine_puts: Puts,
+  settling: Settling,
+  no_edit: Bool,
+) with scenarios {
+  with_tool(() => {
+    (names, below) = write_stack(start_puts, [site_puts])
+    previous = model.overlay_from(machine_puts)
+    start = model.tree_from(start_puts)
+    mine = model.merged(start, model.overlay_from(my_puts))
+    theirs = model.merged(below, previous)
+    write_file("machine.json", model.overlay_json(previous))
+    write_file("d.json.start", model.tree_json(start))
+    write_file("d.json", model.tree_json(mine))
+
+    versions = model.Versions { start, mine, theirs }
+    (agreed, clashes) = versions.carry()
+    var command = "{names.join(" ")} -o machine.json --resume d.json"
+    if no_edit { command += " --no-edit" }
+
+    var edited = agreed
+    var unsettled = ""
+    var as_mine = List<List<model.Key>>()
+    var as_theirs = List<List<model.Key>>()
+    for index, path in clashes {
+      is_mine = match settling {
+        :all(first) => first == (index % 2 == 0)
+        :all_but_one(first) if index > 0 => first == (index % 2 == 0)
+        else => {
+          unsettled += versions.clash_line(path)
+          continue
+        }
+      }
+
+      edited = model.settled(edited, path, if is_mine { mine } else { theirs })
+      if is_mine { as_mine.push(path) } else { as_theirs.push(path) }
+    }
+
+    for path in as_mine { command += " --mine '{model.spelled(path)}'" }
+    for path in as_theirs { command += " --theirs '{model.spelled(path)}'" }
+
+    // Paths above, below and beside the clashes are named too, to no effect.
+    for index, path in model.differences(mine, theirs) {
+      if clashes.has(path) { continue }
+      command += " {if index % 2 == 0 { "--mine" } else { "--theirs" }} '{model.spelled(path)}'"
+    }
+
+    result = run_command(command)
+    expect read_file("d.json") == model.tree_json(mine)
+    expect read_file("d.json.start") == model.tree_json(start)
+    if not unsettled.is_empty() {
+      expect result.stdout == unsettled
+      expect draft_after(result, clash_reason, start: "d.json.start") == model.tree_json(mine)
+      expect read_file("machine.json") == model.overlay_json(previous)
+      return
+    }
+
+    expect result == CommandResult {
+      stdout: model.summary(below, previous, edited),
+      stderr: "Wrote machine.json.\n",
+    }
+
+    expect json_in("machine.json") == model.overlay_json(model.smallest_overlay(below, edited))
+    expect_changes_kept(start, theirs, edited, as_mine)
+    expect_changes_kept(start, mine, edited, as_theirs)
+  })
+}
+
+test "if the files still give the start, resuming does just what saving would have" (
+  base_puts: Puts,
+  machine_puts: Puts,
+  my_puts: Puts,
+) with scenarios {
+  with_tool(() => {
+    (_, below) = write_stack(base_puts, [])
+    previous = model.overlay_from(machine_puts)
+    for name in ["saved.json", "resumed.json"] { write_file(name, model.overlay_json(previous)) }
+    will_type(
+      model.tree_json(model.merged(model.merged(below, previous), model.overlay_from(my_puts)))
+    )
+    saved = run_command("base.json -o saved.json")
+
+    write_file("/tmp/editor/fails", "")
+    draft = draft_path(run_command("base.json -o resumed.json"))
+    resumed = run_command("base.json -o resumed.json --resume {draft} --no-edit")
+    expect saved.exit_code == 0 and resumed.exit_code == 0 and resumed.stdout == saved.stdout
+    expect read_file("resumed.json") == read_file("saved.json")
+  })
+}

@@ -40,7 +40,7 @@ pub fn overlay_from(puts: [Put]) -> Entries {
 
 pub fn tree_from(puts: [Put]) -> Entries { merged(Entries(), overlay_from(puts)) }
 
-fn is_at_or_below(path: [Key], top: [Key]) -> Bool { path.first_items(top.size) == top }
+pub fn is_at_or_below(path: [Key], top: [Key]) -> Bool { path.first_items(top.size) == top }
 
 fn has_group_above(tree: Entries, path: [Key]) -> Bool {
   path.size == 1 or tree.get(path[..path.size - 1]) == :group
@@ -58,7 +58,7 @@ pub fn merged(tree: Entries, overlay: Entries) -> Entries {
 }
 
 // The paths at which two trees differ, in sorted order.
-fn differences(first: Entries, second: Entries) -> List<List<Key>> {
+pub fn differences(first: Entries, second: Entries) -> List<List<Key>> {
   var paths = first.keys()
   for path, _ in second { paths.push_unique(path) }
   paths.retain(path => first.get(path) != second.get(path))
@@ -97,13 +97,15 @@ fn json_at(entries: Entries, path: [Key], is_overlay: Bool) -> Text {
   "\{{members.join(",")}}"
 }
 
+pub fn spelled(path: [Key]) -> Text { path.map(key => key.in_summary).join(".") }
+
 // What the command prints, given the overlay that it started with.
 pub fn summary(base: Entries, previous: Entries, edited: Entries) -> Text {
   shown = merged(base, previous)
   var lines = ""
   for path in differences(shown, edited) {
     if not has_group_above(shown, path) or not has_group_above(edited, path) { continue }
-    name = path.map(key => key.in_summary).join(".")
+    name = spelled(path)
     was = json_at(shown, path, is_overlay: false)
     now = json_at(edited, path, is_overlay: false)
     lines += match (shown.has(path), edited.has(path)) {
@@ -120,4 +122,54 @@ pub fn summary(base: Entries, previous: Entries, edited: Entries) -> Text {
     1 => lines + "Dropping 1 overlay entry that had no effect.\n"
     count => lines + "Dropping {count} overlay entries that had no effect.\n"
   }
+}
+
+// The three trees that resuming compares.
+pub data Versions { start: Entries, mine: Entries, theirs: Entries }
+
+fn subtree(tree: Entries, top: [Key]) -> Entries {
+  tree.filter((path, _) => is_at_or_below(path, top))
+}
+
+// Returns the carried tree's entries below `above`, and the paths of the clashes that it leaves
+// out.
+pub fn Versions.carry(self, above: [Key] = []) -> (Entries, List<List<Key>>) {
+  var carried = Entries(), clashes = List<List<Key>>()
+  for key in Key.all {
+    path = above + [key]
+    (start, mine, theirs) = (subtree(@start, path), subtree(@mine, path), subtree(@theirs, path))
+    if mine == start {
+      carried = joined(carried, theirs)
+    } else if theirs == start or theirs == mine {
+      carried = joined(carried, mine)
+    } else if mine.get(path) == :group and theirs.get(path) == :group {
+      (inner, inner_clashes) = @carry(path)
+      carried[path] = :group
+      carried = joined(carried, inner)
+      clashes += inner_clashes
+    } else {
+      clashes.push(path)
+    }
+  }
+
+  (carried, clashes)
+}
+
+fn joined(take entries: Entries, more: Entries) -> Entries {
+  var all = entries
+  for path, entry in more { all[path] = entry }
+  all
+}
+
+pub fn settled(carried: Entries, clash: [Key], side: Entries) -> Entries {
+  joined(carried, subtree(side, clash))
+}
+
+pub fn Versions.clash_line(self, path: [Key]) -> Text {
+  "! {spelled(path)}: was {side_at(@start, path)}, "
+    + "mine {side_at(@mine, path)}, theirs {side_at(@theirs, path)}\n"
+}
+
+fn side_at(tree: Entries, path: [Key]) -> Text {
+  if tree.has(path) { json_at(tree, path, is_overlay: false) } else { "(absent)" }
 }

@@ -9,17 +9,22 @@ MARKER = {"$remove": True}
 MAX_LEVELS = 10_000
 
 
-def edit(base, edited):
+def edit(base, edited, *options):
     Path("base.json").write_text(base)
     Path("edited.json").write_text(edited)
     Path("overlay.json").unlink(missing_ok=True)
     return subprocess.run(
-        [os.environ["PROGRAM"], "base.json", "-o", "overlay.json"],
+        [os.environ["PROGRAM"], "base.json", "-o", "overlay.json", *options],
         env={**os.environ, "VISUAL": "cp edited.json", "TMPDIR": os.getcwd()},
         capture_output=True,
         text=True,
         timeout=60,
     )
+
+
+def resume(start, mine, theirs, *options):
+    Path("edited.json.start").write_text(start)
+    return edit(theirs, mine, "--resume", "edited.json", "--no-edit", *options)
 
 
 def nested(levels, innermost):
@@ -36,8 +41,20 @@ assert result.returncode == 0, result.stderr
 assert json.loads(Path("overlay.json").read_text()) == expected
 assert len(result.stdout.splitlines()) == len(expected)
 
+# Somebody has since changed every id, which clashes with each deletion.
+theirs = {key: {**value, "id": -1} for key, value in base.items()}
+result = resume(json.dumps(base), json.dumps(edited), json.dumps(theirs))
+assert result.returncode == 1, result.stderr
+deleted = sorted(base.keys() - edited.keys())
+assert [line.partition(":")[0] for line in result.stdout.splitlines()] == [f"! {k}" for k in deleted]
+
 deepest = nested(MAX_LEVELS, '{"x":1,"y":1}')
 result = edit(deepest, nested(MAX_LEVELS, '{"x":2,"y":1}'))
+assert result.returncode == 0, result.stderr
+assert "".join(Path("overlay.json").read_text().split()) == nested(MAX_LEVELS, '{"x":2}')
+
+mine, theirs = nested(MAX_LEVELS, '{"x":2,"y":1}'), nested(MAX_LEVELS, '{"x":3,"y":3}')
+result = resume(deepest, mine, theirs, "--mine", "a." * (MAX_LEVELS - 1) + "x")
 assert result.returncode == 0, result.stderr
 assert "".join(Path("overlay.json").read_text().split()) == nested(MAX_LEVELS, '{"x":2}')
 
