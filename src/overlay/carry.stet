@@ -3,6 +3,9 @@
 pub module
 
 import tree { Tree, Value }
+import ./overlay { value_at }
+
+part carry_rules
 
 pub type Side = mine | theirs
 
@@ -15,9 +18,19 @@ pub data Clash { path: Text, start: Value?, mine: Value?, theirs: Value? }
 pub data Unsettled { clashes: List<Clash> }
 
 pub fn changes(start: Tree, mine: Tree, theirs: Tree, choices: Choices) -> Tree fails Unsettled {
+  claim fails == has_unsettled_clash(:group(start), :group(mine), :group(theirs), "", choices)
+  claim if succeeds {
+    is_carried(:group(start), :group(mine), :group(theirs), "", choices, :group(result))
+  }
+
+  // If nobody else has changed anything, it's as if my tree had just been saved.
+  claim if theirs == start { succeeds and result == mine }
+
   var clashes = List<Clash>()
   carried = carry_keys(start, mine, theirs, "", choices, edit clashes)
   if not clashes.is_empty() { fail Unsettled { clashes } }
+
+  proof mine_is_taken(:group(start), :group(mine), :group(theirs), "", choices, :group(carried))
   carried
 }
 
@@ -25,22 +38,67 @@ fn carry_keys(
   start: Tree,
   mine: Tree,
   theirs: Tree,
-  prefix: Str,
+  path: Str,
   choices: Choices,
   edit clashes: List<Clash>,
 ) -> Tree {
+  claim clashes.size >= old clashes.size
+  claim (clashes.size > old clashes.size)
+    == has_unsettled_clash(:group(start), :group(mine), :group(theirs), path, choices)
+  claim if clashes.size == old clashes.size {
+    is_carried(:group(start), :group(mine), :group(theirs), path, choices, :group(result))
+  }
+
   var carried = Tree()
-  for key in keys_of_either(mine, theirs) {
-    path = prefix + tree.path_step(key)
-    value = carry_value(start.get(key), mine.get(key), theirs.get(key), path, choices, edit clashes)
+  keys = keys_of_either(mine, theirs)
+  for key in keys {
+    invariant clashes.size >= old clashes.size
+    invariant every other, _ in carried { keys.has(other) and not _rest.has(other) }
+    invariant (clashes.size > old clashes.size) == any other in keys {
+      not _rest.has(other)
+        and has_unsettled_clash(
+          start.get(other),
+          mine.get(other),
+          theirs.get(other),
+          path_below(path, other),
+          choices,
+        )
+    }
+
+    invariant clashes.size > old clashes.size or every other in keys {
+      _rest.has(other)
+        or (is_carried(
+          start.get(other),
+          mine.get(other),
+          theirs.get(other),
+          path_below(path, other),
+          choices,
+          carried.get(other),
+        ))
+    }
+
+    key_path = path_below(path, key)
+    value =
+      carry_value(start.get(key), mine.get(key), theirs.get(key), key_path, choices, edit clashes)
     if take value is some(present) { carried[key] = present }
+  }
+
+  proof if clashes.size == old clashes.size {
+    keys_give_the_same(start, mine, theirs, path, choices, carried)
   }
 
   carried
 }
 
-fn keys_of_either(mine: Tree, theirs: Tree) -> List<Text> {
-  (mine.keys() + theirs.keys().filter(key => not mine.has(key))).sorted()
+// A Set keeps the order that its keys came in.
+fn keys_of_either(mine: Tree, theirs: Tree) -> Set<Text> {
+  claim every key: Text { result.has(key) == (mine.has(key) or theirs.has(key)) }
+
+  Set.of((mine.keys() + theirs.keys()).sorted())
+}
+
+fn path_below(path: Str, key: Str) -> Text {
+  if path.is_empty() { tree.path_step(key) } else { "{path}.{tree.path_step(key)}" }
 }
 
 fn carry_value(
@@ -51,13 +109,19 @@ fn carry_value(
   choices: Choices,
   edit clashes: List<Clash>,
 ) -> Value? {
+  claim clashes.size >= old clashes.size
+  claim (clashes.size > old clashes.size) == has_unsettled_clash(start, mine, theirs, path, choices)
+  claim if clashes.size == old clashes.size {
+    is_carried(start, mine, theirs, path, choices, result)
+  }
+
   // If two of the three are equal, going through the keys gives the same as taking a side. So this
   // comes first, and saves comparing a deep tree again at each of its levels.
   if mine is some(:group(my_keys)) and theirs is some(:group(their_keys)) {
     return :group(match start {
       some(:group(start_keys)) =>
-        carry_keys(start_keys, my_keys, their_keys, "{path}.", choices, edit clashes)
-      else => carry_keys(Tree(), my_keys, their_keys, "{path}.", choices, edit clashes)
+        carry_keys(start_keys, my_keys, their_keys, path, choices, edit clashes)
+      else => carry_keys(Tree(), my_keys, their_keys, path, choices, edit clashes)
     })
   }
 

@@ -2,7 +2,7 @@
 // a key that isn't there.
 part of overlay
 
-spec fn value_at(parent: Value?, key: Text) -> Value? {
+pub spec fn value_at(parent: Value?, key: Text) -> Value? {
   if parent is some(:group(keys)) { keys.get(key) } else { none }
 }
 
