@@ -5,22 +5,16 @@ import file_changes
 import file_details
 import io
 import system
-import tree
 import user
 import command/drafts
 import command/stopping
 import overlay/reproduction
 
-// An overlay is only written if those very bytes passed the check against what the editor saved.
+// An overlay is only written if those very bytes passed the check against the edited tree.
 claim before file_changes.Snapshot.replace_if_unchanged(_, _, bytes, _) {
-  any user.any_editor(_, _, _) returned outcome {
-    any reproduction.passes(_, _, overlay_text, edited) returned passed {
-      passed
-        and bytes == overlay_text.bytes
-        and outcome is :saved(text)
-        and tree.parse(text) returns parsed
-        and identical(parsed, edited)
-    }
+  any reproduction.passes(_, _, overlay_text, edited) returned true {
+    bytes == overlay_text.bytes
+      and any cli.read<command.Options> returned options { command.is_edited_tree(options, edited) }
   }
 }
 
@@ -45,6 +39,7 @@ claim never uses files except [
 
 claim never uses io.save_private except [drafts.save, drafts.add_start, user.any_editor]
 claim never uses io.remove except [drafts.discard, user.any_editor]
+claim before drafts.add_start inside command.run { true }
 claim before drafts.discard inside command.run { true }
 
 fn report(exit_code: u8, message: Str) -> u8 {

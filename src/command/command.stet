@@ -19,6 +19,8 @@ import ./layers { Layers }
 import ./resumed { Resumed }
 import ./summary
 
+part command_rules
+
 // Opens BASE in your editor, merged with each LOWER overlay in order and then the --overlay. Then
 // rewrites that last one as the smallest overlay that gives the tree you saved.
 pub data Options {
@@ -44,6 +46,15 @@ pub Options is cli.Cli {
 }
 
 fn Options.choices(self) -> carry.Choices {
+  claim every path: Text {
+    match result.get(path) {
+      some(:mine) => any given in @mine { as_typed(given) == path }
+      some(:theirs) => any given in @theirs { as_typed(given) == path }
+      none => (every given in @mine { as_typed(given) != path })
+        and every given in @theirs { as_typed(given) != path }
+    }
+  }
+
   var choices = carry.Choices()
   for path in @mine { choices[as_typed(path)] = :mine }
   for path in @theirs { choices[as_typed(path)] = :theirs }
@@ -70,29 +81,46 @@ fn Refusal.explained(self) -> Text {
 }
 
 pub fn run(options: Options) fails Failure {
-  // The editor shows the files that the command line names, merged in order.
+  // The editor shows the files that the command line names, merged in order, or else its draft.
   claim before layers.read(base, lower, top) {
     base == options.base and lower == options.lower and top == options.overlay
   }
 
+  claim before resumed.read(draft, top) { options.resume == draft and top == options.overlay }
+
   claim before user.any_editor(text, _, _) {
-    any layers.read returned opened {
-      text == tree.render(overlay.apply(opened.base, opened.overlay))
+    not options.no_edit
+      and if options.resume is none {
+        shows_todays_tree(text)
+      } else {
+        any resumed.read returned earlier { text == earlier.text }
+      }
+  }
+
+  // A draft's start is the tree that its edit began from, however often that edit has been resumed.
+  claim before drafts.add_start(_, start) {
+    if options.resume is none {
+      shows_todays_tree(start)
+    } else {
+      any resumed.read returned earlier { start == earlier.start_text }
     }
+  }
+
+  // A start only goes beside a draft of this run's.
+  claim before drafts.add_start(path, _) {
+    io.save_private(path, _) returned _ or user.any_editor returned :draft_left(path, _)
   }
 
   // The editor works in a new folder that's private, so whatever files it makes there are too.
   claim before user.any_editor(_, folder, _) { file_details.make_folder(folder, 0o700) returned _ }
 
-  // The written bytes hold the smallest overlay that turns the base into what the user saved. That
+  // The written bytes hold the smallest overlay that turns the base into the edited tree. That
   // base includes the lower overlays, and was the same each time that the files were read.
   claim before file_changes.Snapshot.replace_if_unchanged(_, _, bytes, _) {
     any reproduction.passes(base, _, overlay_text, edited) returned true {
       bytes == overlay_text.bytes
-        and last user.any_editor returned :saved(edited_text)
+        and is_edited_tree(options, edited)
         and overlay_file.parse(overlay_text) returns written
-        and tree.parse(edited_text) returns parsed
-        and identical(parsed, edited)
         and overlay.is_smallest_for(base, written, edited)
         and every layers.read returned found { identical(found.base, base) or found.base == base }
     }
@@ -135,11 +163,20 @@ pub fn run(options: Options) fails Failure {
     fails :not_saved(message) and is_kept(shown, message)
   }
 
-  // If the editor leaves a draft, the run fails with a message that says where.
+  // If the editor leaves a draft, the run fails with a message that says where. That draft gets a
+  // start too.
   claim every user.any_editor returned outcome {
     if outcome is :draft_left(path, _) {
       fails :not_saved(message) and message.ends_with(path.display())
     }
+  }
+
+  claim after user.any_editor returned :draft_left(path, _) { drafts.add_start(path) called }
+
+  // With --no-edit, it makes no draft, and its message names the one that it was given.
+  claim if options.no_edit { io.save_private never called and io.remove never called }
+  claim if options.no_edit and options.resume is some(draft) and fails :not_saved(message) {
+    message.ends_with(draft.path().display())
   }
 
   // It only succeeds by writing the overlay.
@@ -178,18 +215,6 @@ fn edit_and_save(
   }
 
   drafts.discard(draft)
-}
-
-// The text is in a file whose path ends the message. Only if it couldn't be saved is it printed.
-spec fn is_kept(text: Str, message: Str) -> Bool {
-  (io.save_private(_, text.bytes) failed _ and io.print_error(text) called)
-    or any io.save_private(path, bytes) returned _ {
-      bytes == text.bytes and message.ends_with(path.display())
-    }
-}
-
-spec fn is_edit_backed_up() -> Bool {
-  after user.any_editor returned :saved(edited) { io.save_private(_, edited.bytes) called }
 }
 
 fn read_layers(options: Options) -> Layers {

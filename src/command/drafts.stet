@@ -28,6 +28,9 @@ internal fn save(text: Str, start: Str) -> Draft {
 
 // Makes a draft of a file that already holds the edit.
 internal fn add_start(path: Path, start: Str) -> Draft {
+  claim before io.save_private(saved, bytes) { saved == start_path(path) and bytes == start.bytes }
+  claim io.save_private called and (result.state is :saved) == io.save_private returned _
+
   save_file(start_path(path), start) catch e { return Draft { path, state: :without_start(e) } }
 
   Draft { path, state: :saved }

@@ -51,7 +51,7 @@ spec fn holds_overlay(snapshot: Snapshot, expected: Overlay) -> Bool {
   }
 }
 
-spec fn was_regular_or_missing(path: Path) -> Bool {
+internal spec fn was_regular_or_missing(path: Path) -> Bool {
   any io.stat(looked_at) returned found {
     looked_at == path and if found is some(stat) { stat.kind == :file }
   }

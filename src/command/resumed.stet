@@ -9,6 +9,27 @@ import ./layers { BadFile }
 internal data Resumed { text: Text, start_text: Text, start: Tree }
 
 internal fn read(draft: cli.File, top: cli.File) -> Resumed fails BadFile {
+  claim if succeeds {
+    any io.read(path, _) returned bytes {
+      path == draft.path() and result.text == bytes.utf8_lossy()
+    }
+  }
+
+  claim if succeeds {
+    tree.parse(result.start_text) returns parsed
+      and identical(parsed, result.start)
+      and any io.read(path, _) returned bytes {
+        given_start_path returned path and bytes == result.start_text.bytes
+      }
+  }
+
+  // Neither is a pipe or the like, and neither is the overlay, which the run would replace.
+  claim before io.read(path, _) {
+    layers.was_regular_or_missing(path) and io.is_same_file(path, top.path()) returned false
+  }
+
+  claim never uses files except [io.stat, io.is_same_file, io.read]
+
   read_files(draft.path(), top) catch io.Error(e) { fail BadFile { message: e.unquoted() } }
 }
 
