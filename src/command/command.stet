@@ -16,7 +16,7 @@ import overlay/overlay_file
 import overlay/reproduction
 import ./drafts
 import ./layers { Layers }
-import ./resumed { Resumed }
+import ./resumed
 import ./summary
 
 part command_rules
