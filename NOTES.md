@@ -1,7 +1,9 @@
 # Notes
 
 ## Open questions about the spec
-None.
+- **Should a draft that has been resumed and written be refused a second time?** It isn't, since the
+  draft is never changed. Rule 7 goes by how today's tree differs from the start. So if somebody puts a
+  setting back as it was in the start, and you resume that draft again, your change is made again.
 
 ## Rules that must always hold
 "The edited tree" is the tree that I saved. With `--resume`, it's today's tree with my changes carried
@@ -52,7 +54,7 @@ onto it.
 - If the disk fails just after the overlay is replaced, that's reported as a failure and the draft
   is kept, since the new overlay might not survive a power cut.
 - Ctrl-\ is treated like Ctrl-C. A signal waits for the tree that's being parsed or checked, and
-  sending it again doesn't hurry that. Rule 5 holds within the two limits that README.md gives.
+  sending it again doesn't hurry that. Rule 5 holds within the limits that README.md gives.
 - All the files have to be regular files, and the overlay can't also be the base or a lower overlay.
 - `--overlay`, `--resume` and `--no-edit` can each only be given once.
 - An overlay that can't be written, as in a folder that doesn't exist, is only found out after the edit.
