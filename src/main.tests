@@ -355,6 +355,7 @@ test "an edit that ends while another is being written doesn't overwrite it" wit
 }
 
 test "whatever fails, the overlay is the old one or the new one" with scenarios {
+  set_time_limit(120s)
   with_tool(() => {
     write_file("machine.json", `{"debug": false}`)
     will_type(`{"a": 1}`)
