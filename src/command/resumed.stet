@@ -36,7 +36,7 @@ internal fn read(draft: cli.File, top: cli.File) -> Resumed fails BadFile {
 fn read_files(draft: Path, top: cli.File) -> Resumed {
   // As after the editor, a byte that isn't UTF-8 becomes U+FFFD, which can still be mended.
   text = read_file(draft, top).utf8_lossy()
-  path = given_start_path()
+  path = given_start_path(draft)
   start_text = read_file(path, top).into_text() else fail io.error(path, :not_utf8)
   start = tree.parse(start_text) catch e {
     fail BadFile { message: "{path.display()} {e.message}" }
@@ -56,9 +56,9 @@ fn read_file(path: Path, top: cli.File) -> List<u8> {
 
 // No argument names the start, so `may read args` doesn't cover it. A path that's read inside
 // `settings.load` is covered by `may read config`, which saves allowing every file.
-fn given_start_path() -> Path {
+fn given_start_path(draft: Path) -> Path {
   settings.load(() => {
     options = cli.given<command.Options>() catch _ { return none }
     Path.read("{(try options.resume).text()}.start")
-  }) else panic("the command line has already been read, and has --resume")
+  }) else fail BadFile { message: "can't work out the path of {draft.display()}.start" }
 }
