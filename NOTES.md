@@ -1,9 +1,9 @@
 # Notes
 
 ## Open questions about the spec
-- **Should a draft that has been resumed and written be refused a second time?** It isn't, since the
-  draft is never changed. Rule 7 goes by how today's tree differs from the start. So if somebody puts a
-  setting back as it was in the start, and you resume that draft again, your change is made again.
+- **Should a dry run that succeeds leave a draft?** Other runs that succeed leave none. But a dry run
+  writes no overlay, so removing its draft would lose the edit, against rule 5. So if you changed the
+  text in the editor, the draft is kept, and a second line on standard error says where.
 
 ## Rules that must always hold
 "The edited tree" is the tree that I saved. With `--resume`, it's today's tree with my changes carried
@@ -23,6 +23,9 @@ onto it.
 8. Every change of mine is in the result, unless I name that clash with `--theirs`.
 9. If the files still give the start, resuming writes the overlay that saving that text would have
    written.
+10. A dry run never creates, replaces or touches the overlay's file.
+11. The overlay that a dry run prints is the one that the same run without `--dry-run` would write,
+    byte for byte, apart from a newline that's added if it doesn't end with one.
 
 ## Other rules
 - The base is all that's below the overlay that's written: the base file, merged with the lower
@@ -40,24 +43,32 @@ onto it.
 - A draft needn't keep bytes that aren't UTF-8. Each becomes U+FFFD when an edit is saved or resumed,
   and an edit with a raw U+FFFD is refused. To mean that character, write `\ufffd`, as it's shown.
 - Drafts go in `$TMPDIR`, or else /tmp, where only you can read them, and a run only removes its own,
-  once the overlay is written. One that's needed and can't be saved is printed on standard error,
-  with `\x` escapes for characters that a terminal would act on.
+  once the overlay is written, or once a dry run has printed it and you changed nothing in the editor.
+  One that's needed and can't be saved is printed on standard error, with `\x` escapes for characters
+  that a terminal would act on. That doesn't make a dry run fail.
 - Each draft gets a start, which is saved just after it, is as private and is removed with it. If
   only the start can't be saved, the draft is still kept, and the message says that it has no start.
   A draft that's printed has none.
 - A resumed edit's new draft holds what you saved, without anybody else's changes, and has the old
   start. It doesn't remember `--mine` or `--theirs`.
+- A draft that has been resumed and written may be resumed again, by the same four rules. A setting
+  that somebody has put back as it was in the start counts as unchanged, in rule 7 too, so my change
+  is made again.
 - `--mine` and `--theirs` settle the clash that's at PATH in this run, even if theirs has changed again
   since you were shown it. They always take the next argument, so PATH may begin with a dash.
 - If the summary can't be printed, or the base, a lower overlay or the overlay has changed by the time
   that it has been, nothing is written and the draft is kept.
+- Whatever stops a real run before its write stops a dry run in the same way, and no overlay is
+  printed. If the overlay can't be printed, the draft is kept and the exit code is 1.
+- A dry run prints a kept layout as it is, with no escapes for characters that a terminal would act on.
 - If the disk fails just after the overlay is replaced, that's reported as a failure and the draft
   is kept, since the new overlay might not survive a power cut.
 - Ctrl-\ is treated like Ctrl-C. A signal waits for the tree that's being parsed or checked, and
   sending it again doesn't hurry that. Rule 5 holds within the limits that README.md gives.
 - All the files have to be regular files, and the overlay can't also be the base or a lower overlay.
-- `--overlay`, `--resume` and `--no-edit` can each only be given once.
-- An overlay that can't be written, as in a folder that doesn't exist, is only found out after the edit.
+- `--overlay`, `--resume`, `--no-edit` and `--dry-run` can each only be given once.
+- An overlay that can't be written, as in a folder that doesn't exist, is only found out after the edit,
+  and never by a dry run.
 - A symbolic link to the overlay is followed, but another hard link to it keeps the old contents. A
   link inside `$TMPDIR` or /tmp that leads out of there is refused.
 - A new overlay's permissions follow your umask, and an existing one keeps its own.
