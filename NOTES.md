@@ -66,7 +66,7 @@ onto it.
 - Ctrl-\ is treated like Ctrl-C. A signal waits for the tree that's being parsed or checked, and
   sending it again doesn't hurry that. Rule 5 holds within the limits that README.md gives.
 - All the files have to be regular files, and the overlay can't also be the base or a lower overlay.
-- `--overlay`, `--resume`, `--no-edit` and `--dry-run` can each only be given once.
+- `--overlay`, `--resume` and `--dry-run` can each only be given once. `--no-edit` may be repeated.
 - An overlay that can't be written, as in a folder that doesn't exist, is only found out after the edit,
   and never by a dry run.
 - A symbolic link to the overlay is followed, but another hard link to it keeps the old contents. A

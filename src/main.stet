@@ -61,9 +61,35 @@ fn run_and_report(options: command.Options) -> u8 {
   0
 }
 
+// `reject_repeats` lets a flag be repeated, and std/cli only counts one whose help says that it can
+// be. In a command line that it has accepted, this word is the flag unless it's a PATH or an
+// operand.
+fn count_dry_run_flags() -> Int {
+  var count = 0, is_path = false
+  for argument in Env.args() {
+    if is_path {
+      is_path = false
+      continue
+    }
+
+    match argument[..] {
+      "--" => break
+      "--mine" | "--theirs" => is_path = true
+      "--dry-run" => count += 1
+      else => {}
+    }
+  }
+
+  count
+}
+
 fn main() -> u8 {
   options = cli.read<command.Options>("edit-tree", reject_repeats: true) catch e {
     return cli.report(e)
+  }
+
+  if count_dry_run_flags() > 1 {
+    return cli.report(cli.invalid("edit-tree", "--dry-run was given twice"))
   }
 
   stopping.cancel_on_signal(() => run_and_report(options))

@@ -674,6 +674,144 @@ test "a path can't be given to both sides, even if it's no clash" with scenarios
   })
 }
 
+fn previewed(stdout: Str, file: Str = "m.json") -> CommandResult {
+  CommandResult { stdout, stderr: "Would write {file}.\n" }
+}
+
+test "a dry run prints the overlay after the summary, and a real run then writes it"
+    with scenarios {
+  today = `{"allow": ["a", "b"], "db": {"host": "localhost", "port": 5432}, "debug": true, `
+    + `"workers": 8}`
+  start = today.replace("localhost", "db.paris").replace("8", "4")
+  draft = `{"allow": ["b", "a"], "db": {"host": "db.paris", "port": 6432}, "workers": 4}`
+  summary = "~ allow: [\"a\",\"b\"] -> [\"b\",\"a\"]\n~ db.port: 5432 -> 6432\n- debug: true\n"
+  overlay = "\{\n  \"allow\": [\n    \"b\",\n    \"a\"\n  ],\n  \"db\": \{\n    \"port\": 6432\n"
+    + "  },\n  \"debug\": \{\n    \"$remove\": true\n  }\n}\n"
+  with_files([("base.json", today), ("d.json.start", start), ("d.json", draft)], () => {
+    write_file("site.json", `{"db": {"host": "db.paris"}}`)
+    command = "base.json site.json -o m.json --resume d.json --no-edit"
+    expect run_command("{command} --dry-run") == previewed(summary + overlay)
+    expect read_file("m.json") is none
+    expect run_command(command) == CommandResult { stdout: summary, stderr: "Wrote m.json.\n" }
+    expect read_file("m.json") == overlay
+  })
+}
+
+test "a dry run prints a kept layout as it is, and only adds a newline that's missing"
+    with scenarios {
+  (ending, printed) = each(("", "\n"), ("\n", "\n"), ("\r\n\n", "\r\n\n"), ("\n ", "\n \n"))
+  value = each("2", "\"\u{202e}\u{9b}é\"")
+  tree = "\{\"a\": 5, \"b\": {value}}"
+  layout = "\{ \"b\":{value},  \"a\":5 }"
+  with_files([("base.json", `{"a": 1, "b": 1}`), ("d.json.start", tree), ("d.json", tree)], () => {
+    write_file("m.json", layout + ending)
+    expect run_command("{resume_as_is} --dry-run") == previewed("No changes.\n{layout}{printed}")
+    expect read_file("m.json") == layout + ending
+  })
+}
+
+test "a dry run prints an empty overlay, and leaves the old one" with scenarios {
+  (below, merged) = (`{"a": 1, "b": 1}`, `{"a": 5, "b": 1}`)
+  with_files([("base.json", below), ("d.json.start", merged), ("d.json", below)], () => {
+    write_file("m.json", merged)
+    expect run_command("{resume_as_is} --dry-run")
+      == previewed("~ a: 5 -> 1\nDropping 1 overlay entry that had no effect.\n\{}\n")
+    expect read_file("m.json") == merged
+  })
+}
+
+test "a clash stops a dry run until it's settled, and a missing folder doesn't" with scenarios {
+  with_files([("base.json", `{"pool": 5, "port": 7000}`)], () => {
+    write_file("d.json.start", `{"pool": 5, "port": 5432}`)
+    write_file("d.json", `{"pool": 8, "port": 6432}`)
+    expect run_command("{resume_as_is} --dry-run")
+      == kept_in_draft(clash_reason, "! port: was 5432, mine 6432, theirs 7000\n")
+
+    file = "sites/new/m.json"
+    stdout = "~ pool: 5 -> 8\n~ port: 7000 -> 6432\n\{\n  \"pool\": 8,\n  \"port\": 6432\n}\n"
+    expect run_command("base.json -o {file} --resume d.json --no-edit --dry-run --mine port")
+      == previewed(stdout, file)
+    expect read_file(file) is none
+  })
+}
+
+test "a typo stops a dry run, and so does a second --dry-run" with scenarios {
+  with_files([("base.json", `{"a": 1}`), ("d.json.start", `{"a": 1}`)], () => {
+    write_file("d.json", `{"a": 2,}`)
+    expect run_command("{resume_as_is} --dry-run")
+      == kept_in_draft("the edited tree must be JSON, but has a syntax error at byte 8")
+
+    write_file("d.json", `{"a": 2}`)
+    expect run_command("{resume_as_is} --dry-run --dry-run")
+      == not_started("--dry-run was given twice (see --help)")
+  })
+}
+
+test "a PATH or a file that's named --dry-run isn't a second one" with scenarios {
+  arguments = each("--mine --dry-run", "--theirs --dry-run", "--mine=--dry-run", "-- --dry-run")
+  with_files([("base.json", `{}`), ("d.json.start", `{}`), ("d.json", `{}`)], () => {
+    write_file("--dry-run", `{}`)
+    expect run_command("{resume_as_is} --dry-run {arguments}") == previewed("No changes.\n\{}\n")
+    expect run_command("{resume_as_is} --dry-run --mine -- --dry-run {arguments}")
+      == not_started("--dry-run was given twice (see --help)")
+  })
+}
+
+// Expects that a dry run of machine.json succeeded, and returns the path of the draft that it kept.
+fn draft_of_dry_run(result: CommandResult) -> Text {
+  path = draft_path(result)
+  expect result.exit_code == 0
+  expect result.stderr
+    == "Would write machine.json.\nUse --resume to carry on. Your draft is kept in {path}\n"
+  path
+}
+
+test "a dry run keeps what was typed, and resuming that writes what was printed" with scenarios {
+  command = each(edit_machine, resume_machine)
+  with_tool(() => {
+    write_draft(`{}`)
+    typed = `{"db": {"host": "site", "port": 1}, "debug": false}`
+    will_type(typed)
+    result = run_command("{command} --dry-run")
+    draft = draft_of_dry_run(result)
+    overlay = "\{\n  \"debug\": false\n}\n"
+    expect result.stdout == "~ debug: true -> false\n{overlay}"
+    expect read_file(draft) == typed and read_file("d.json") == `{}`
+    expect read_file("machine.json") is none
+
+    expect run_command("{edit_machine} --resume {draft} --no-edit").exit_code == 0
+    expect read_file("machine.json") == overlay
+  })
+}
+
+fn all_files() -> List<Text> {
+  scenarios.main_host().edit_disk(disk => disk.files.keys().sorted())
+}
+
+test "a dry run leaves no draft if nothing was changed in the editor" with scenarios {
+  command = each(edit_machine, resume_machine)
+  with_tool(() => {
+    write_draft(`{"db": {"host": "site", "port": 1}, "debug": true}`)
+    files = all_files()
+    expect run_command("{command} --dry-run") == previewed("No changes.\n\{}\n", "machine.json")
+    expect all_files() == files
+  })
+}
+
+test "a dry run prints a draft that can't be saved" with scenarios {
+  with_tool(() => {
+    write_file("empty.json", `{}`)
+    will_type(`{"a": 1}`)
+    process = start_editing("empty.json -o machine.json --dry-run")
+    set_disk_fault(:full)
+    result = finish(process)
+    expect result.exit_code == 0 and result.stdout == "+ a: 1\n\{\n  \"a\": 1\n}\n"
+    expect result.stderr.starts_with(
+      "Would write machine.json.\n\{\"a\": 1}\nYour draft is printed above"
+    )
+  })
+}
+
 type LowerOverlays = List<Puts> where it.size <= 3
 
 // What the overlay's file holds at first. A tidy overlay has no entry without an effect.

@@ -111,3 +111,4 @@ edit 2 true
 grep -q "base.json isn't a regular file" err
 
 "$PROGRAM" --help | grep -q -- '--overlay FILE'
+"$PROGRAM" --help | grep -q -- "--dry-run  .*don't write it$"

@@ -27,6 +27,7 @@ pub data Options {
   base: cli.File,  // the base tree, a JSON object
   lower: List<cli.File>,  // overlays that are only read
   overlay: cli.File,  // the overlay to write, which needn't exist yet
+  dry_run: Bool,  // print the overlay after the summary, and don't write it
   resume: cli.File?,  // open this draft, and carry its changes onto the files as they are now
   no_edit: Bool,  // take the draft as it is, and open no editor
   mine: List<cli.AnyText>,  // settle the clash at this path by taking your side
@@ -214,7 +215,12 @@ fn edit_and_save(
     fail Failure.not_saved("{e.explained()}. {drafts.keep(draft, text)}")
   }
 
-  drafts.discard(draft)
+  // A dry run has written nothing, so the draft is the only copy of what the user typed.
+  if options.dry_run and text != shown {
+    io.print_error(drafts.keep(draft, text))
+  } else {
+    drafts.discard(draft)
+  }
 }
 
 fn read_layers(options: Options) -> Layers {
@@ -279,6 +285,12 @@ fn save_edit(options: Options, opened: Layers, today: Tree, text: Str, start: re
   }
 
   refuse_if_files_changed(options, opened)
+  if options.dry_run {
+    print_overlay(derived_text)
+    io.print_error("Would write {options.overlay.text()}.")
+    return
+  }
+
   opened.overlay_snapshot.replace_if_unchanged(
     options.overlay.path(),
     derived_text,
@@ -288,6 +300,13 @@ fn save_edit(options: Options, opened: Layers, today: Tree, text: Str, start: re
   }
 
   io.print_error("Wrote {options.overlay.text()}.")
+}
+
+fn print_overlay(text: Str) {
+  ending = if text.ends_with("\n") { "" } else { "\n" }
+  io.write_stdout(text + ending) catch e {
+    fail Refusal { reason: "can't show the overlay: {e.unquoted()}" }
+  }
 }
 
 fn parse_edit(text: Str) -> Tree {

@@ -73,7 +73,7 @@ fn location(path: Path) -> Text { "Your draft is kept in {path.display()}" }
 internal fn discard(draft: Draft) {
   claim before io.remove(removed, _) { removed == draft.path or removed == start_path(draft.path) }
 
-  // The overlay has been written, so a draft that stays behind is no reason to fail.
+  // The run has done its job, so a draft that stays behind is no reason to fail.
   as_cleanup(() => {
     io.remove(draft.path, durable: false)
     io.remove(start_path(draft.path), durable: false)
