@@ -199,10 +199,14 @@ test "a signal stops the editor, and the draft is kept, changed or not" with sce
 
 // Sends the signal twice, starting this long after the editor has closed. The disk takes a second
 // for each sync, and the draft, its start and the new overlay each have two: the file and its name.
-fn interrupt_saving(signal: unix.SignalKind, delay: Duration) -> CommandResult {
+fn interrupt_saving(
+  signal: unix.SignalKind,
+  delay: Duration,
+  command: Str = edit_machine,
+) -> CommandResult {
   write_file("machine.json", `{}`)
   will_type(`{"a": 1}`)
-  process = start_editing(edit_machine)
+  process = start_editing(command)
   set_disk_fault(:slow(1s))
   wait(5s + delay)
   process.signal(signal)
@@ -812,6 +816,66 @@ test "a dry run prints a draft that can't be saved" with scenarios {
   })
 }
 
+test "a file that changes during a dry run stops it, and no overlay is printed" with scenarios {
+  (file, contents, reason) = each(
+    ("site.json", `{}`, "the base changed while you were editing"),
+    ("site.json", "", "a file can no longer be read: site.json must be JSON, but is empty"),
+    ("machine.json", `{}`, "machine.json changed while you were editing"),
+  )
+
+  with_tool(() => {
+    typed = `{"db": {"host": "site", "port": 1}}`
+    will_type(typed)
+    process = start_editing("{edit_machine} --dry-run")
+    write_file(file, contents)
+    result = finish(process)
+    expect draft_after(result, reason) == typed and result.stdout == "- debug: true\n"
+  })
+}
+
+test "a dry run doesn't get in the way of a real run at the same time" with scenarios {
+  with_tool(() => {
+    write_file("empty.json", `{}`)
+    will_type(`{"a": 1}`)
+    first = start_editing("empty.json -o machine.json --dry-run")
+    will_type(`{"a": 2}`)
+    second = start_editing("empty.json -o machine.json")
+    expect read_file(draft_of_dry_run(finish(first))) == `{"a": 1}`
+    expect finish(second).exit_code == 0 and json_in("machine.json") == `{"a":2}`
+  })
+}
+
+test "signals stop a dry run as they do a real one" with scenarios {
+  signal = each(unix.SignalKind.term, :hup, :int, :quit)
+  delay = each(500ms, 3500ms)
+  with_tool(() => {
+    result = interrupt_saving(signal, delay, "{edit_machine} --dry-run")
+    expect draft_after(result, "stopped by a signal", signal.exit_code()) == `{"a": 1}`
+    expect result.stdout == "" and read_file("machine.json") == `{}`
+  })
+}
+
+// Runs the command with --dry-run and then without, and returns the result of the real run. The
+// dry run has to leave machine.json alone, and to print just what the real one prints and writes.
+fn run_after_dry_run(command: Str) -> CommandResult {
+  before = read_file("machine.json")
+  dry = run_command("{command} --dry-run")
+  expect read_file("machine.json") == before
+
+  real = run_command(command)
+  expect dry.exit_code == real.exit_code
+  if real.exit_code == 0 {
+    written = read_file("machine.json") else panic("no overlay was written")
+    expect dry.stdout == "{real.stdout}{written.trim_suffix("\n")}\n"
+    expect dry.stderr.starts_with("Would write machine.json.\n")
+  } else {
+    expect dry.stdout == real.stdout
+    expect dry.stderr.replace(draft_path(dry), draft_path(real)) == real.stderr
+  }
+
+  real
+}
+
 type LowerOverlays = List<Puts> where it.size <= 3
 
 // What the overlay's file holds at first. A tidy overlay has no entry without an effect.
@@ -859,7 +923,7 @@ test "for any files and any edit, it shows, prints and writes what the model doe
     }
 
     if action is not :nothing { will_type(model.tree_json(edited)) }
-    expect run_command("{names.join(" ")} -o machine.json") == CommandResult {
+    expect run_after_dry_run("{names.join(" ")} -o machine.json") == CommandResult {
       stdout: model.summary(below, previous, edited),
       stderr: "Wrote machine.json.\n",
     }
@@ -950,7 +1014,7 @@ test "for any draft and any changes since, resuming prints and writes what the m
       command += " {if index % 2 == 0 { "--mine" } else { "--theirs" }} '{model.spelled(path)}'"
     }
 
-    result = run_command(command)
+    result = run_after_dry_run(command)
     expect read_file("d.json") == model.tree_json(mine)
     expect read_file("d.json.start") == model.tree_json(start)
     if not unsettled.is_empty() {

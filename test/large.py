@@ -41,6 +41,11 @@ assert result.returncode == 0, result.stderr
 assert json.loads(Path("overlay.json").read_text()) == expected
 assert len(result.stdout.splitlines()) == len(expected)
 
+preview = result.stdout + Path("overlay.json").read_text()
+result = edit(json.dumps(base), json.dumps(edited), "--dry-run")
+assert result.returncode == 0 and result.stdout == preview, result.stderr
+assert not Path("overlay.json").exists()
+
 # Somebody has since changed every id, which clashes with each deletion.
 theirs = {key: {**value, "id": -1} for key, value in base.items()}
 result = resume(json.dumps(base), json.dumps(edited), json.dumps(theirs))
