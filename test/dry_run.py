@@ -2,6 +2,7 @@
 """Tries dry runs of the built program on real files, and with readers that stall or leave."""
 import json
 import os
+import select
 import signal
 import subprocess
 from pathlib import Path
@@ -31,6 +32,21 @@ def start_printing():
     assert program.stdout.readline() == "No changes.\n"
     assert program.stdout.read(1) == "{"
     return program
+
+
+def start_paused_after_summary():
+    """Catches a run as it reads the files again. On a busy machine, that may take a few tries."""
+    for _ in range(20):
+        program = start()
+        summary = os.read(program.stdout.fileno(), len("No changes.\n"))
+        program.send_signal(signal.SIGSTOP)
+        os.waitpid(program.pid, os.WUNTRACED)
+        assert summary == b"No changes.\n"
+        if not select.select([program.stdout], [], [], 0)[0]:
+            return program
+        program.kill()
+        program.communicate()
+    raise AssertionError("each run had already begun to print the overlay")
 
 
 def expect_draft(program, code, reason):
@@ -71,6 +87,13 @@ with start_printing() as program:
 # It stalls there, as `| less` does, and the command is asked to stop.
 with start_printing() as program:
     program.terminate()
+    expect_draft(program, -signal.SIGTERM, "stopped by a signal")
+
+# A signal that comes before a real run would write leaves the overlay unprinted.
+with start_paused_after_summary() as program:
+    program.terminate()
+    program.send_signal(signal.SIGCONT)
+    assert program.stdout.read() == ""
     expect_draft(program, -signal.SIGTERM, "stopped by a signal")
 
 assert identities() == before

@@ -303,6 +303,10 @@ fn save_edit(options: Options, opened: Layers, today: Tree, text: Str, start: re
 }
 
 fn print_overlay(text: Str) {
+  // A signal only arrives at a wait, and printing needn't wait. This lets one that came while the
+  // files were being read make the print fail, as it would the write.
+  _ = tasks.sleep(0s)
+
   ending = if text.ends_with("\n") { "" } else { "\n" }
   io.write_stdout(text + ending) catch e {
     fail Refusal { reason: "can't show the overlay: {e.unquoted()}" }
