@@ -77,6 +77,9 @@ DRAFT and its start are never changed or removed, so delete them when you've fin
 edit isn't written, what you saved is kept as a new draft with the same start, which you can resume in
 turn. With `--no-edit`, the message names DRAFT instead.
 
+A draft that has been resumed and written may be resumed again, by the same four rules. If somebody has
+since put one of your settings back as it was in the start, doing so makes your change again.
+
 A draft can't be resumed without its start, so move the two together. If a crash or a full disk has
 left you without one, and you have the merged tree that the edit began from, save that as DRAFT.start.
 Otherwise, run the command as usual and make your changes again.

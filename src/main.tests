@@ -569,6 +569,18 @@ test "with --no-edit, the draft counts as saved, and resuming it again changes n
   })
 }
 
+test "resuming a written draft makes its change again, if somebody has put that setting back"
+    with scenarios {
+  start = `{"port": 1}`
+  with_files([("base.json", start), ("d.json.start", start), ("d.json", `{"port": 2}`)], () => {
+    expect run_command(resume_as_is).exit_code == 0
+    write_file("m.json", `{"theirs": 1}`)
+    expect run_command(resume_as_is)
+      == CommandResult { stdout: "~ port: 1 -> 2\n", stderr: "Wrote m.json.\n" }
+    expect json_in("m.json") == `{"port":2,"theirs":1}`
+  })
+}
+
 test "the summary of a resumed edit compares it with today's tree" with scenarios {
   start = `{"debug": true, "name": "x", "proxy": false, "workers": 4}`
   with_files([("base.json", start), ("d.json.start", start)], () => {
