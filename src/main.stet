@@ -18,6 +18,11 @@ claim before file_changes.Snapshot.replace_if_unchanged(_, _, bytes, _) {
   }
 }
 
+// A dry run never gets to that write, which is the only call that changes the overlay's file.
+claim before file_changes.Snapshot.replace_if_unchanged(_, _, _, _) {
+  every cli.read<command.Options> returned options { not options.dry_run }
+}
+
 // It's written by the one run, whose own claims say the rest, with the command line's options.
 claim before file_changes.Snapshot.replace_if_unchanged inside command.run { true }
 

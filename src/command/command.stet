@@ -115,16 +115,21 @@ pub fn run(options: Options) fails Failure {
   // The editor works in a new folder that's private, so whatever files it makes there are too.
   claim before user.any_editor(_, folder, _) { file_details.make_folder(folder, 0o700) returned _ }
 
-  // The written bytes hold the smallest overlay that turns the base into the edited tree. That
-  // base includes the lower overlays, and was the same each time that the files were read.
+  // A real run writes the edit's overlay, and a dry run prints it.
   claim before file_changes.Snapshot.replace_if_unchanged(_, _, bytes, _) {
-    any reproduction.passes(base, _, overlay_text, edited) returned true {
-      bytes == overlay_text.bytes
-        and is_edited_tree(options, edited)
-        and overlay_file.parse(overlay_text) returns written
-        and overlay.is_smallest_for(base, written, edited)
-        and every layers.read returned found { identical(found.base, base) or found.base == base }
-    }
+    not options.dry_run and is_overlay_for_edit(options, bytes)
+  }
+
+  claim before print_overlay(text) { options.dry_run and is_overlay_for_edit(options, text.bytes) }
+
+  // Its text is worked out from the files and the edited tree alone, so it's the same in both.
+  claim before text_for(derived, opened) {
+    (any layers.read returned found { identical(found, opened) })
+      and any overlay.derive(base, edited) returned smallest {
+        identical(smallest, derived)
+          and identical(base, opened.base)
+          and is_edited_tree(options, edited)
+      }
   }
 
   // Only the named overlay is replaced. It was read again after the edit, it hadn't changed, and
@@ -143,20 +148,41 @@ pub fn run(options: Options) fails Failure {
       and io.print_error never called
   }
 
+  // A dry run prints the summary and nothing else, and then finds that the overlay hasn't changed.
+  claim before print_overlay(_) {
+    io.write_stdout.calls.size == 1
+      and io.write_stdout returned _
+      and (after io.write_stdout returned _ { layers.read returned _ })
+      and any text_for(_, opened) returned _ {
+        every layers.read returned found {
+          found.overlay_snapshot.bytes == opened.overlay_snapshot.bytes
+        }
+      }
+  }
+
   // However the run ends, even by a crash, it has tried to put the edit on disk before it parses or
   // prints anything.
   claim before tree.parse(_) { is_edit_backed_up() }
   claim before io.write_stdout(_) { is_edit_backed_up() }
 
-  // What the user saved either becomes an overlay, or is kept.
+  // What the user saved either becomes an overlay, or is kept. If a dry run succeeds, it's only
+  // kept if they changed it.
   claim after user.any_editor(_, _, _) returned :saved(edited) {
     file_changes.Snapshot.replace_if_unchanged returned _
       or (fails :not_saved(message) and is_kept(edited, message))
+      or (options.dry_run and succeeds)
   }
 
-  // A draft is only removed once the overlay has been written.
+  claim after user.any_editor(shown, _, _) returned :saved(edited) {
+    if options.dry_run and succeeds and edited != shown { is_kept_and_told(edited) }
+  }
+
+  // A draft is only removed once the overlay has been written, or a dry run has printed it and the
+  // draft holds nothing that the user typed.
   claim before drafts.discard(draft) {
-    file_changes.Snapshot.replace_if_unchanged returned _ and drafts.save returned draft
+    drafts.save returned draft
+      and (file_changes.Snapshot.replace_if_unchanged returned _
+        or (print_overlay returned _ and is_text_unchanged()))
   }
 
   // If the editor fails with nothing saved, the draft is the text that it was given.
@@ -180,8 +206,9 @@ pub fn run(options: Options) fails Failure {
     message.ends_with(draft.path().display())
   }
 
-  // It only succeeds by writing the overlay.
-  claim succeeds == file_changes.Snapshot.replace_if_unchanged returned _
+  // It only succeeds by writing the overlay, or in a dry run by printing it.
+  claim succeeds
+    == (file_changes.Snapshot.replace_if_unchanged returned _ or print_overlay returned _)
 
   opened = read_layers(options) catch e { fail Failure.not_started(e.message) }
   today = overlay.apply(opened.base, opened.overlay)
@@ -303,6 +330,10 @@ fn save_edit(options: Options, opened: Layers, today: Tree, text: Str, start: re
 }
 
 fn print_overlay(text: Str) {
+  claim if succeeds {
+    io.printed() == if text.ends_with("\n") { text.bytes } else { text.bytes + ['\n'] }
+  }
+
   // A signal only arrives at a wait, and printing needn't wait. This lets one that came while the
   // files were being read make the print fail, as it would the write.
   _ = tasks.sleep(0s)
@@ -338,7 +369,7 @@ fn carry_changes(start: Tree, mine: Tree, today: Tree, choices: carry.Choices) -
 
 // A file that's already right keeps its own layout. It's still written, because the run that last
 // wrote it may have failed before it reached the disk.
-fn text_for(derived: Overlay, opened: Layers) -> Text {
+fn text_for(derived: Overlay, opened: Layers) -> Text uses nothing {
   if derived == opened.overlay and opened.overlay_snapshot.bytes is some(bytes) {
     return bytes.utf8() else panic("the overlay was parsed from these bytes")
   }

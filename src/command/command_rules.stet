@@ -30,6 +30,19 @@ spec fn comes_from(options: Options, text: Str, edited: Tree) -> Bool {
     }
 }
 
+// The bytes hold the smallest overlay that turns the base into the edited tree. That base includes
+// the lower overlays, and was the same each time that the files were read.
+spec fn is_overlay_for_edit(options: Options, bytes: [u8]) -> Bool {
+  any reproduction.passes(base, _, overlay_text, edited) returned true {
+    bytes == overlay_text.bytes
+      and text_for returned overlay_text
+      and is_edited_tree(options, edited)
+      and overlay_file.parse(overlay_text) returns written
+      and overlay.is_smallest_for(base, written, edited)
+      and every layers.read returned found { identical(found.base, base) or found.base == base }
+  }
+}
+
 spec fn shows_todays_tree(text: Str) -> Bool {
   any layers.read returned opened {
     text == tree.render(overlay.apply(opened.base, opened.overlay))
@@ -43,6 +56,14 @@ spec fn is_kept(text: Str, message: Str) -> Bool {
     or any io.save_private(path, bytes) returned _ {
       bytes == text.bytes and message.ends_with(path.display()) and drafts.add_start(path) called
     }
+}
+
+spec fn is_kept_and_told(text: Str) -> Bool {
+  any drafts.keep returned message { io.print_error(message) called and is_kept(text, message) }
+}
+
+spec fn is_text_unchanged() -> Bool {
+  any user.any_editor(shown, _, _) returned :saved(edited) { edited == shown }
 }
 
 spec fn is_edit_backed_up() -> Bool {

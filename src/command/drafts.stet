@@ -19,6 +19,13 @@ internal fn save(text: Str, start: Str) -> Draft {
     }
   }
 
+  // The draft's state says whether the text is on disk.
+  claim if result.state is :unsaved(_) {
+    io.save_private(_, text.bytes) failed _
+  } else {
+    io.save_private(result.path, text.bytes) returned _ and add_start(result.path) called
+  }
+
   // The text goes first, since the editor's file is gone and this is the only copy.
   path = draft_path(io.temp_folder(), Random.bytes(8))
   save_file(path, text) catch e { return Draft { path, state: :unsaved(e) } }
@@ -49,6 +56,12 @@ fn draft_path(folder: Path, id: [u8]) -> Path {
 
 // Leaves the draft of this text to the user, and returns the words that tell them where it is.
 internal fn keep(draft: Draft, text: Str) -> Text {
+  claim if draft.state is :unsaved(_) {
+    io.print_error(text) called
+  } else {
+    result.ends_with(draft.path.display())
+  }
+
   // The editor's file is gone, so this is the only copy.
   if draft.state is :unsaved(_) { io.print_error(text) }
 
