@@ -334,8 +334,10 @@ fn print_overlay(text: Str) {
     io.printed() == if text.ends_with("\n") { text.bytes } else { text.bytes + ['\n'] }
   }
 
-  // A signal only arrives at a wait, and printing needn't wait. This lets one that came while the
-  // files were being read make the print fail, as it would the write.
+  // A signal that came while the files were being read has to make the print fail, as it would the
+  // write. But printing needn't wait, and it takes a real wait to wake the task that watches for
+  // signals. That task may wake just after this one, so it's then given a turn to cancel the run.
+  _ = tasks.sleep(1ms)
   _ = tasks.sleep(0s)
 
   ending = if text.ends_with("\n") { "" } else { "\n" }
