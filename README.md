@@ -4,8 +4,8 @@ Opens a tree of settings in your editor, merged with its overlays, and writes th
 that produces your edits. Build it with `stet build`, which writes tmp/main, and put that on your
 PATH as `edit-tree`.
 
-    edit-tree BASE [LOWER...] --overlay FILE
-    edit-tree BASE [LOWER...] --overlay FILE --resume DRAFT [--no-edit] [--mine PATH]... [--theirs PATH]...
+    edit-tree BASE [LOWER...] --overlay FILE [--dry-run]
+    edit-tree BASE [LOWER...] --overlay FILE [--dry-run] --resume DRAFT [--no-edit] [--mine PATH]... [--theirs PATH]...
 
 It applies each LOWER overlay to BASE in order, then FILE, and opens the result in `$VISUAL` or
 `$EDITOR`. When you save and close it, it prints your changes and rewrites FILE, which needn't exist
@@ -35,12 +35,12 @@ draft, which you can resume as shown below.
 The editor has to stay running until you've finished, as `code --wait` does. If it returns at once,
 the tree is taken to be unchanged.
 
-It exits with 0 if the overlay was written, with 1 if the edit wasn't saved, and with 2 for a wrong
-command line, a file that it can't use or no editor.
+It exits with 0 if the overlay was written or a dry run printed it, with 1 if the edit wasn't saved,
+and with 2 for a wrong command line, a file that it can't use or no editor.
 
 While the editor is open, Ctrl-C is the editor's to handle. SIGTERM or SIGHUP stops the editor, and
 once it has closed, those or Ctrl-C stop the command. It first keeps your draft and says where,
-unless it has already written the overlay, and then it ends by that signal. There are three limits:
+unless it has already succeeded, and then it ends by that signal. There are three limits:
 - If the terminal has gone, you can't be told. Look for the newest `*draft*.json` in `$TMPDIR`, or
   else /tmp, and in the `edit-tree-*` folders there. That goes for `kill -9` and running out of
   memory too.
@@ -48,6 +48,29 @@ unless it has already written the overlay, and then it ends by that signal. Ther
   edit.
 - A start is saved just after its draft, once the editor has closed. So a crash between the two leaves
   a draft without a start, and so does one while the editor is open, if you've saved in it.
+
+## Trying a change first
+With `--dry-run`, the run goes as usual until FILE would be written. Then it prints the text that FILE
+would get, straight after the summary, and adds a newline if that doesn't end with one. It works with
+`--resume` and its options too.
+
+    $ VISUAL="sed -i s/5432/6432/" edit-tree base.json site.json -o new.json --dry-run
+    ~ db.port: 5432 -> 6432
+    {
+      "db": {
+        "port": 6432
+      }
+    }
+    Would write new.json.
+    Use --resume to carry on. Your draft is kept in /tmp/edit-tree-draft-5f1c0a9e7b3d2468.json
+
+The last two lines go to standard error. If you changed the text in the editor, it's kept as a draft,
+so to write it for real, run the command with `--resume DRAFT --no-edit` in place of `--dry-run`. If
+you were already resuming, name the new draft, and give any `--mine` and `--theirs` again.
+
+Whatever stops a real run before its write stops a dry run too, and no overlay is printed. If the
+overlay can't be printed, the exit code is 1. A dry run doesn't find out whether FILE could be written,
+so FILE may be read-only, or in a folder that doesn't exist yet.
 
 ## Resuming a draft
 Beside each draft is its start, DRAFT.start, which holds the tree that your edit began from. Run the
@@ -74,7 +97,7 @@ exactly as it's listed, with any quotes, as in `--mine '"a.b"'`. A PATH that's n
     Wrote machine.json.
 
 DRAFT and its start are never changed or removed, so delete them when you've finished. If a resumed
-edit isn't written, what you saved is kept as a new draft with the same start, which you can resume in
+run fails, what you saved is kept as a new draft with the same start, which you can resume in
 turn. With `--no-edit`, the message names DRAFT instead.
 
 A draft that has been resumed and written may be resumed again, by the same four rules. If somebody has
@@ -120,19 +143,28 @@ For any run of the command:
 - The only other files written are the editor's, in a new folder that only you can open, drafts under
   random names in the temporary folder, and the starts of this run's drafts.
 - Once the editor has succeeded and its file has been read, the command tries to save that text as a
-  draft before it parses it. A draft is only removed after the overlay has been written.
-- If that text doesn't become an overlay, the message that's reported ends with the draft's path. Only
-  if the draft couldn't be saved is it passed to the code that prints errors instead.
+  draft before it parses it. A draft is only removed after the overlay has been written, or after a dry
+  run has printed it and you changed nothing in the editor.
+- If that text doesn't become an overlay, the message that's reported ends with the draft's path, except
+  in such a dry run. Only if the draft couldn't be saved is it passed to the code that prints errors
+  instead.
 - If the editor fails, the same goes for what it saved, or else for the text that it was given.
 - For each such draft that was saved, it tries to save a start. That's the text of the merged files,
   or with `--resume` the text of the old start.
 - With `--no-edit`, no draft is made or removed, and the message about a refused edit ends with DRAFT.
-- It counts as a success only if the overlay was written.
+- It counts as a success only if the overlay was written, or if a dry run printed it.
+
+For any dry run:
+- It never makes the call that writes FILE.
+- An overlay is printed only on the conditions above for writing one: the edit parsed, every clash is
+  settled, the text reads back as the smallest overlay, and the files were the same after the summary.
+- That text comes from the same function of the files and the edited tree as a real run's does. It's
+  printed as it is, with a newline added only if it doesn't end with one.
 
 ### Checked on every run
-Turning an overlay into text isn't proved. So before each write, the command reads that text back,
-and checks that it's the derived overlay and that applying it gives your edit. If not, it keeps your
-draft and writes nothing. The proof about the written bytes rests on this check.
+Turning an overlay into text isn't proved. So before it writes or prints one, the command reads that
+text back, and checks that it's the derived overlay and that applying it gives your edit. If not, it
+keeps your draft and writes nothing. The proofs about the written and printed bytes rest on this check.
 
 ### Where the proofs stop
 - They take a file to mean what the parser says, and don't say that the text in the editor, or in a
@@ -152,8 +184,12 @@ draft and writes nothing. The proof about the written bytes rests on this check.
   does.
 - The same for generated drafts, changes by others and choices. That covers how clashes are spelled,
   ordered and named, and that a draft whose files haven't changed gives the very bytes that saving would.
-- That a start is named DRAFT.start, and that a successful run leaves no draft or start of its own.
-- The refusal of `--resume` twice, its options without it, and one PATH for both sides.
+- That a dry run and a real run agree from end to end. Each of those generated cases is run both ways,
+  and their output, exit codes and overlays are compared.
+- That a start is named DRAFT.start, and that a run that writes the overlay leaves no draft or start of
+  its own.
+- The refusal of `--resume` or `--dry-run` twice, of the options for resuming without `--resume`, and of
+  one PATH for both sides.
 - Reading and writing JSON and removal markers, including that two spellings of a value are equal.
 - That FILE is refused if it's BASE or a LOWER under another name, or if it's given twice.
 - That the editor gets the terminal and Ctrl-C, and that a signal leaves you a draft and a message.
