@@ -114,69 +114,75 @@ setting is itself named `$remove`, an overlay spells it `$$remove`, and `$$remov
 Nothing inside a list is special.
 
 ## What's proved
-For any base tree and any edited tree, once they've been parsed:
-- Applying the derived overlay to the base gives exactly the edited tree.
-- The overlay never sets a key to the value that the base gives it, and never removes a key that the
-  base lacks. Any other overlay that gives the same tree has all of its entries.
-- The overlay is empty if the two trees are the same, and only then.
+These rules are proved for every input, within the limits under "Where the proofs stop".
 
-For any start, mine and theirs, once they've been parsed:
-- Carrying your changes gives what the four rules do, and stops just when a clash is left unsettled.
+Working out the overlay:
+- Applying it to the base gives exactly the edited tree.
+- It's the smallest that does so: any other has all of its entries. It never sets a key to the value
+  that the base gives it, and never removes a key that the base lacks.
+- It's empty if the edited tree is the same as the base, and only then.
+
+Carrying a draft's changes onto today's tree:
+- The result follows the four rules, and there's no result just when a clash is left unsettled.
 - Whatever others have added, changed or deleted since the start is in the result, unless it's part of
   a clash that you named with `--mine`. The same goes for your changes and `--theirs`.
-- If theirs equals the start, there's no clash, and the result is your tree.
+- If today's tree is the same as the start, there's no clash, and the result is your tree.
 
-For any run of the command:
-- The editor is given BASE, merged with each LOWER in order and then with FILE. With `--resume` it's
-  given DRAFT's text, and with `--no-edit` it isn't opened.
-- An overlay is written only if the editor succeeded, or with `--no-edit`, and only if the text that
-  you saved parsed. The edited tree is that text's. With `--resume`, it's that tree carried from the
-  draft's start onto the merged files, with every clash settled as the command line says.
-- The very bytes that are written read back as an overlay with the first three properties above, for
-  the edited tree and for BASE merged with each LOWER. That goes for an old file whose layout is kept
-  too.
-- It's written only to FILE. The files were read again after the summary was printed, and had the
-  same merged base and the same bytes in FILE as before the edit. The write is on condition that FILE
-  still has them.
-- Each file is seen to be a regular file, or missing, before it's first read. DRAFT and its start are
-  also seen not to be FILE.
-- The only other files written are the editor's, in a new folder that only you can open, drafts under
-  random names in the temporary folder, and the starts of this run's drafts.
-- Once the editor has succeeded and its file has been read, the command tries to save that text as a
-  draft before it parses it. A draft is only removed after the overlay has been written, or after a dry
-  run has printed it and you changed nothing in the editor.
-- If that text doesn't become an overlay, the message that's reported ends with the draft's path, except
-  in such a dry run. Only if the draft couldn't be saved is it passed to the code that prints errors
+Opening the editor:
+- It's given BASE, merged with each LOWER in order and then with FILE. With `--resume` it's given
+  DRAFT's text, and with `--no-edit` it isn't opened.
+- Before a file that you named is first read, the command checks that it's a regular file or missing,
+  and so no pipe. It also checks that neither DRAFT nor its start is FILE.
+
+Writing FILE:
+- It's written only if the editor succeeded or you gave `--no-edit`, your text parsed, and every clash
+  is settled.
+- What's written is the smallest overlay that turns the base, which is BASE merged with each LOWER, into
+  the tree that you saved. With `--resume`, that tree is first carried onto today's. This holds for an
+  old file whose layout is kept too.
+- The files are read again after the summary. Nothing is written if the base's settings or FILE's bytes
+  have changed since they were first read.
+- The only other files written are the editor's, in a new folder that only you can open, and this run's
+  drafts and starts, under random names in the temporary folder.
+- A run succeeds only if it wrote the overlay, or printed it in a dry run.
+
+A dry run:
+- It never writes FILE.
+- It gets as far as printing the overlay only if your edit and the files pass the checks for writing it.
+- It works out the overlay's text just as a real run does, and prints it unchanged, apart from adding a
+  newline if there's none at the end.
+
+Keeping your edit:
+- Once the editor has succeeded, the command tries to save your text as a draft before it parses it. If
+  the editor fails, the draft is what you last saved in it, or else the text that it was given.
+- That draft is removed only once FILE has been written, or once a dry run has printed the overlay and
+  you changed nothing in the editor.
+- Otherwise, a message ends with the draft's path. If the draft couldn't be saved, your text is printed
   instead.
-- If the editor fails, the same goes for what it saved, or else for the text that it was given.
-- For each such draft that was saved, it tries to save a start. That's the text of the merged files,
-  or with `--resume` the text of the old start.
+- The command tries to save a start beside each draft. With `--resume`, it's a copy of the old start.
+  Otherwise it's the merged files, but that it holds them as they were before your edit is only tested.
 - With `--no-edit`, no draft is made or removed, and the message about a refused edit ends with DRAFT.
-- It counts as a success only if the overlay was written, or if a dry run printed it.
-
-For any dry run:
-- It never makes the call that writes FILE.
-- An overlay is printed only on the conditions above for writing one: the edit parsed, every clash is
-  settled, the text reads back as the smallest overlay, and the files were the same after the summary.
-- That text comes from the same function of the files and the edited tree as a real run's does. It's
-  printed as it is, with a newline added only if it doesn't end with one.
 
 ### Checked on every run
 Turning an overlay into text isn't proved. So before it writes or prints one, the command reads that
 text back, and checks that it's the derived overlay and that applying it gives your edit. If not, it
-keeps your draft and writes nothing. The proofs about the written and printed bytes rest on this check.
+keeps your draft and writes nothing. The rules about what's written or printed rest on this check.
 
 ### Where the proofs stop
-- They take a file to mean what the parser says, and don't say that the text in the editor, or in a
-  start, is a faithful print of the tree.
-- They take a key's path, and a start's file name, to be as the code spells them.
-- "The text that you saved" is what the library reads back, with U+FFFD for each byte that isn't
-  UTF-8. If it can't read the editor's file, the message names that file, and no draft is made.
-- They don't say that a good edit is accepted, or that a run doesn't crash. Those about messages, starts
-  and success are about runs that get to their end.
-- They end at the calls to Stet's library, which reads the command line, runs the editor, replaces
-  the file and prints. It compares FILE just before replacing it, so a change that another program
-  makes in that instant can be lost. A change to the base after its second reading isn't noticed.
+- Reading and writing JSON is only tested. So it isn't proved that a list keeps its order or a number
+  its digits, or that the text in the editor or in a start shows the tree faithfully.
+- It's only tested that each clash has a PATH of its own, so that naming one settles no other.
+- They don't cover what the summary or the list of clashes says, or rule out other output beside the
+  overlay that a dry run prints.
+- They don't say that a good edit is accepted, or that a run doesn't crash. A run that crashes or is
+  killed may leave no message and no start.
+- They begin once the command line has been read. `--mine --dry-run` takes `--dry-run` as its PATH, so
+  that's a real run.
+- "Your text" is what's read back from the editor's file, with U+FFFD for each byte that isn't UTF-8.
+  If that file can't be read, the message names it, and no draft is made.
+- They trust Stet's library to run the editor, replace FILE and print. It compares FILE once more just
+  before replacing it, so only a change that another program makes in that instant can be lost. A change
+  to the base after its second reading isn't noticed.
 
 ## What's only tested
 - That a good edit is accepted, with the right summary. Generated bases, lower overlays, old overlays
@@ -190,9 +196,11 @@ keeps your draft and writes nothing. The proofs about the written and printed by
   its own.
 - The refusal of `--resume` or `--dry-run` twice, of the options for resuming without `--resume`, and of
   one PATH for both sides.
-- Reading and writing JSON and removal markers, including that two spellings of a value are equal.
+- Reading and writing JSON and removal markers, including that spacing, escapes and the order of keys
+  make no difference.
 - That FILE is refused if it's BASE or a LOWER under another name, or if it's given twice.
-- That the editor gets the terminal and Ctrl-C, and that a signal leaves you a draft and a message.
+- That the editor gets the terminal and Ctrl-C, and that a signal leaves you a draft and a message. If
+  you redirect the command's output, the editor's screen goes there too.
 - That a draft and its start outlast `kill -9`, and that others can't read them.
 - That messages reach the screen, and the exit codes.
 - That of two edits at once only one is written, and that a crash or a failing disk leaves the old
