@@ -42,3 +42,45 @@ Each of these was seen, and could hurt a user. The worst come first.
     editor can't be opened at all.
 
 Only 1 and 5 are new. README.md or NOTES.md already names the others.
+
+## 2027-01-07, of e3d6ec3 (the same code, where the first review didn't look)
+**No bug found.** All of this was tried on the built program:
+- Files outside /tmp, where the limits in package.stet are narrower: each spelling of `--overlay`, `..`
+  after a link, a dangling link and a 255-byte name. FILE kept its owner, ACL and attributes.
+- 1,713 runs with file system calls made to fail, one after another, as on a full, failing or forbidden
+  disk. FILE was always the old one or the new, and the edit was always written, named or printed.
+- Runs killed or stalled at chosen system calls. A second run waited for a stalled one, and didn't
+  overwrite it. Folders and links replaced during the edit, and the command as its own editor.
+- `nohup`, `flock`, closed input and error streams, and low limits on open files and file size.
+- On a terminal, vim's `:cq` and `:q!`, Ctrl-C in ed, starting in the background, and piped input.
+- A 1,000 MiB base took 15 s and 7 GB, and a 1,030 MiB one was refused. Two million keys took 10 s, and
+  40,000 `--mine` and `--theirs` took 2 s.
+
+Still not tried: a user other than root, and a disk that's really full. Their errors were only injected.
+
+### For the owner to decide
+Each of these was seen, could hurt a user, and isn't in the list above. The worst come first.
+
+1. **A draft doesn't know which files it was for.** With `tls` true in base.json, false in site.json and
+   true in m.json, I previewed a change to `port`, and the overlay shown kept `"tls": true`. Resuming
+   that draft with site.json forgotten wrote an overlay without it, which turns `tls` off for that
+   machine. The only sign was `Dropping 1 overlay entry that had no effect.` A draft made for paris.json
+   is also written to rome.json without a warning, and drafts' names are random. Should a resume warn
+   if it names other files?
+2. **Dropped entries aren't named.** If FILE pins `b` to the value that the base has today, any run drops
+   the pin, as SPEC.md requires, and `b` then follows the base. Should the summary say which keys go?
+3. **Taking a change back in a resumed draft doesn't undo it.** A draft changed `a` from 1 to 2, and was
+   resumed and written. I resumed it again, and typed 1. The run said `No changes.` and exited with 0, and
+   `a` stayed 2. That follows the first of the four rules, but isn't what I saved.
+4. **A removal marker that's typed in the editor is a value.** Changing `"debug": true` to
+   `"debug": {"$remove": true}` writes `{"$$remove": true}`, so `debug` becomes an object and isn't
+   removed. The summary has `~` where a removal has `-`, and there's no other warning.
+5. **An old marker can bring a group back.** With `{"cache": {"ttl": {"$remove": true}}}` in FILE, setting
+   `cache` to `false` in the base gives that machine `"cache": {}`. A run then writes that into FILE.
+6. **The short gaps that README.md names are real.** `kill -9` just after the editor's file is removed
+   lost a saved edit. A little later, it left it only in a hidden `.edit-tree-draft-*.saving~` file,
+   which README.md's `*draft*.json` doesn't match. With the final rename stalled, another program's write
+   to FILE was lost, and a change to the base went unnoticed. README.md doesn't name one more: a
+   `chmod 600` of FILE during the write was undone.
+7. **If the editor's file can't be read back, it gets no start.** The message names it, and the edit is
+   in it, but it can't be resumed.
