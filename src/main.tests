@@ -763,6 +763,30 @@ test "a typo stops a dry run, and so does a second --dry-run" with scenarios {
   })
 }
 
+fn lacks_path(option: Str) -> CommandResult {
+  not_started(
+    "{option} needs a value after it, and a value that starts with a dash has to be joined to it "
+      + "(see --help)"
+  )
+}
+
+test "a forgotten PATH doesn't turn a dry run into a real one" with scenarios {
+  with_files([("base.json", `{"a": 1}`), ("d.json.start", `{"a": 1}`)], () => {
+    write_file("d.json", `{"a": 2}`)
+    expect run_command("{resume_as_is} --mine --dry-run") == lacks_path("--mine")
+    expect read_file("m.json") is none
+  })
+}
+
+test "a PATH that begins with a dash is joined to its option" with scenarios {
+  with_files([("base.json", `{"-x": 3, "a": 1}`), ("d.json.start", `{"-x": 1, "a": 1}`)], () => {
+    write_file("d.json", `{"-x": 2, "a": 2}`)
+    expect run_command("{resume_as_is} --mine=-x --theirs --dry-run") == lacks_path("--theirs")
+    expect run_command("{resume_as_is} --mine=-x")
+      == CommandResult { stdout: "~ -x: 3 -> 2\n~ a: 1 -> 2\n", stderr: "Wrote m.json.\n" }
+  })
+}
+
 test "a PATH or a file that's named --dry-run isn't a second one" with scenarios {
   arguments = each("--mine --dry-run", "--theirs --dry-run", "--mine=--dry-run", "-- --dry-run")
   with_files([("base.json", `{}`), ("d.json.start", `{}`), ("d.json", `{}`)], () => {
