@@ -787,6 +787,65 @@ test "a PATH that begins with a dash is joined to its option" with scenarios {
   })
 }
 
+test "no option takes an argument that begins with a dash as its value" with scenarios {
+  (option, name) = each(
+    ("-o", "--overlay"),
+    ("--resume", "--resume"),
+    ("--mine", "--mine"),
+    ("--theirs", "--theirs"),
+  )
+
+  next = each("--dry-run", "--no-edit", "--help", "-h", "--", "-x", "-3", "-", "'- x'")
+  others = match option {
+    "-o" => "--resume d.json"
+    "--resume" => "-o machine.json"
+    else => "-o machine.json --resume d.json"
+  }
+
+  with_tool(() => {
+    write_draft(`{}`)
+    files = all_files()
+    result = run_command("base.json {others} {option} {next}")
+    expect result.exit_code == 2 and result.stdout == ""
+    expect result.stderr.starts_with("edit-tree: {name}")
+    expect read_file("/tmp/editor/shown") == "" and all_files() == files
+  })
+}
+
+// What a command line is drawn from. The operand is a file's name, and will do as a PATH too.
+table Argument   | text: Str {
+  mine           | "--mine"
+  theirs         | "--theirs"
+  joined_mine    | "--mine=-x"
+  overlay        | "-o"
+  resume         | "--resume"
+  no_edit        | "--no-edit"
+  dry_run        | "--dry-run"
+  end_of_options | "--"
+  operand        | "site.json"
+  empty          | "''"
+}
+
+type Arguments = List<Argument> where it.size <= 3
+
+test "whatever arguments are around --dry-run, no overlay is written" (
+  before: Arguments,
+  after: Arguments,
+  is_resumed: Bool,
+) with scenarios {
+  // After a `--`, it would be a file's name.
+  leading = before.filter(argument => argument != :end_of_options)
+  arguments = (leading + [Argument.dry_run] + after).map(argument => argument.text).join(" ")
+  with_tool(() => {
+    write_draft(`{"a": 1}`)
+    files = all_files()
+    result = run_command("{if is_resumed { resume_machine } else { edit_machine }} {arguments}")
+    expect all_files() == files
+    expect result.exit_code == 2
+      or (result.exit_code == 0 and result.stderr == "Would write machine.json.\n")
+  })
+}
+
 test "a PATH or a file that's named --dry-run isn't a second one" with scenarios {
   arguments = each("--mine --dry-run", "--theirs --dry-run", "--mine=--dry-run", "-- --dry-run")
   with_files([("base.json", `{}`), ("d.json.start", `{}`), ("d.json", `{}`)], () => {
