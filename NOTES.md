@@ -26,6 +26,7 @@ onto it.
 10. A dry run never creates, replaces or touches the overlay's file.
 11. The overlay that a dry run prints is the one that the same run without `--dry-run` would write,
     byte for byte, apart from a newline that's added if it doesn't end with one.
+12. No run writes the overlay if `--dry-run` stands as an argument by itself, before any `--`.
 
 ## Other rules
 - The base is all that's below the overlay that's written: the base file, merged with the lower
@@ -55,7 +56,9 @@ onto it.
   that somebody has put back as it was in the start counts as unchanged, in rule 7 too, so my change
   is made again.
 - `--mine` and `--theirs` settle the clash that's at PATH in this run, even if theirs has changed again
-  since you were shown it. They always take the next argument, so PATH may begin with a dash.
+  since you were shown it.
+- As after `-o`, any argument that begins with a dash is refused after `--mine` or `--theirs`, even
+  `-` or `-3`.
 - If the summary can't be printed, or the base, a lower overlay or the overlay has changed by the time
   that it has been, nothing is written and the draft is kept.
 - Whatever stops a real run before its write stops a dry run in the same way, and no overlay is

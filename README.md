@@ -87,7 +87,8 @@ others have changed since stays. At each key, it compares the start, mine (what 
 
 The summary compares the result with today's tree. But if there are clashes, it lists those instead,
 writes nothing and exits with 1. Settle each one with `--mine PATH` or `--theirs PATH`, spelling PATH
-exactly as it's listed, with any quotes, as in `--mine '"a.b"'`. A PATH that's no clash is ignored.
+exactly as it's listed, with any quotes, as in `--mine '"a.b"'`. If it begins with a dash, join it to
+the option, as in `--mine=-x`, or it's refused as a forgotten PATH. A PATH that's no clash is ignored.
 
     $ edit-tree base.json -o machine.json --resume draft.json --no-edit
     ! db.port: was 5432, mine 6432, theirs 7000
@@ -176,8 +177,7 @@ keeps your draft and writes nothing. The rules about what's written or printed r
   overlay that a dry run prints.
 - They don't say that a good edit is accepted, or that a run doesn't crash. A run that crashes or is
   killed may leave no message and no start.
-- They begin once the command line has been read. `--mine --dry-run` takes `--dry-run` as its PATH, so
-  that's a real run.
+- They begin once the command line has been read.
 - "Your text" is what's read back from the editor's file, with U+FFFD for each byte that isn't UTF-8.
   If that file can't be read, the message names it, and no draft is made.
 - They trust Stet's library to run the editor, replace FILE and print. It compares FILE once more just
@@ -194,6 +194,8 @@ keeps your draft and writes nothing. The rules about what's written or printed r
   and their output, exit codes and overlays are compared.
 - That a start is named DRAFT.start, and that a run that writes the overlay leaves no draft or start of
   its own.
+- That `--dry-run`, as an argument by itself before any `--`, never gives a real run, and that no option
+  takes the next option as its value.
 - The refusal of `--resume` or `--dry-run` twice, of the options for resuming without `--resume`, and of
   one PATH for both sides.
 - Reading and writing JSON and removal markers, including that spacing, escapes and the order of keys

@@ -66,26 +66,25 @@ fn run_and_report(options: command.Options) -> u8 {
   0
 }
 
-// `reject_repeats` lets a flag be repeated, and std/cli only counts one whose help says that it can
-// be. In a command line that it has accepted, this word is the flag unless it's a PATH or an
-// operand.
-fn count_dry_run_flags() -> Int {
-  var count = 0, is_path = false
+// Finds the mistakes that std/cli lets through. It lets a flag be repeated, even with
+// `reject_repeats`, and it takes `-` or `-3` as a PATH, though not as a file.
+fn overlooked_mistake() -> Text? {
+  var is_dry_run = false, previous = ""
   for argument in Env.args() {
-    if is_path {
-      is_path = false
-      continue
+    if previous is "--mine" | "--theirs" and argument.starts_with("-") {
+      return "{previous}{cli.StopReason.value_starts_with_dash.behind}"
     }
 
-    match argument[..] {
-      "--" => break
-      "--mine" | "--theirs" => is_path = true
-      "--dry-run" => count += 1
-      else => {}
+    if argument[..] == "--" { break }
+    if argument[..] == "--dry-run" {
+      if is_dry_run { return "--dry-run was given twice" }
+      is_dry_run = true
     }
+
+    previous = argument[..]
   }
 
-  count
+  none
 }
 
 fn main() -> u8 {
@@ -93,8 +92,8 @@ fn main() -> u8 {
     return cli.report(e)
   }
 
-  if count_dry_run_flags() > 1 {
-    return cli.report(cli.invalid("edit-tree", "--dry-run was given twice"))
+  if overlooked_mistake() is some(mistake) {
+    return cli.report(cli.invalid("edit-tree", system.unquoted_line(mistake)))
   }
 
   stopping.cancel_on_signal(() => run_and_report(options))

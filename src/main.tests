@@ -662,13 +662,13 @@ test "each clash is listed until --mine or --theirs names its very path" with sc
 }
 
 test "any clash can be named as it was printed" with scenarios {
-  key = each("-x", "--help", "", "a b", "é", "\"\\", "\n", "\u{fffd}", "\u{10fee9}")
+  key = each("-x", "--help", "-3", "-", "", "a b", "é", "\"\\", "\n", "\u{fffd}", "\u{10fee9}")
   with_files([("d.json.start", `{}`)], () => {
     write_file("base.json", "\{{json.quote(key)}: 1}")
     write_file("d.json", "\{{json.quote(key).replace("\u{fffd}", `\ufffd`)}: 2}")
     path = run_command(resume_as_is).stdout.trim_prefix("! ").cut(':').0
-    expect run_command("{resume_as_is} --mine '{path}' --mine '{path}'").stdout
-      == "~ {path}: 1 -> 2\n"
+    option = if path.starts_with("-") { "--mine='{path}'" } else { "--mine '{path}'" }
+    expect run_command("{resume_as_is} {option} {option}").stdout == "~ {path}: 1 -> 2\n"
   })
 }
 
@@ -847,11 +847,11 @@ test "whatever arguments are around --dry-run, no overlay is written" (
 }
 
 test "a PATH or a file that's named --dry-run isn't a second one" with scenarios {
-  arguments = each("--mine --dry-run", "--theirs --dry-run", "--mine=--dry-run", "-- --dry-run")
+  arguments = each("--mine=--dry-run", "--theirs=--dry-run", "-- --dry-run")
   with_files([("base.json", `{}`), ("d.json.start", `{}`), ("d.json", `{}`)], () => {
     write_file("--dry-run", `{}`)
     expect run_command("{resume_as_is} --dry-run {arguments}") == previewed("No changes.\n\{}\n")
-    expect run_command("{resume_as_is} --dry-run --mine -- --dry-run {arguments}")
+    expect run_command("{resume_as_is} --dry-run --mine=-- --dry-run {arguments}")
       == not_started("--dry-run was given twice (see --help)")
   })
 }

@@ -24,14 +24,14 @@ part command_rules
 // Opens BASE in your editor, merged with each LOWER overlay in order and then the --overlay. Then
 // rewrites that last one as the smallest overlay that gives the tree you saved.
 pub data Options {
-  base: cli.File,  // the base tree, a JSON object
+  base: cli.File,         // the base tree, a JSON object
   lower: List<cli.File>,  // overlays that are only read
-  overlay: cli.File,  // the overlay to write, which needn't exist yet
-  dry_run: Bool,  // print the overlay after the summary, and don't write it
-  resume: cli.File?,  // open this draft, and carry its changes onto the files as they are now
-  no_edit: Bool,  // take the draft as it is, and open no editor
-  mine: List<cli.AnyText>,  // settle the clash at this path by taking your side
-  theirs: List<cli.AnyText>,  // settle the clash at this path by taking the files' side
+  overlay: cli.File,      // the overlay to write, which needn't exist yet
+  dry_run: Bool,          // print the overlay after the summary, and don't write it
+  resume: cli.File?,      // open this draft, and carry its changes onto the files as they are now
+  no_edit: Bool,          // take the draft as it is, and open no editor
+  mine: List<Text>,       // settle the clash at this path by taking your side
+  theirs: List<Text>,     // settle the clash at this path by taking the files' side
 }
   where resume is not none or (not no_edit and mine.is_empty() and theirs.is_empty()),
     "--no-edit, --mine and --theirs need --resume",
@@ -63,9 +63,7 @@ fn Options.choices(self) -> carry.Choices {
 }
 
 // Arguments escape a few private-use characters, which a key may have.
-fn as_typed(path: cli.AnyText) -> Text {
-  system.raw_name_bytes(path.text()).into_text() else path.text()
-}
+fn as_typed(path: Str) -> Text { system.raw_name_bytes(path).into_text() else path }
 
 // Overlays are shared with a team, so only the user's umask limits who can read a new one.
 const new_overlay_mode = 0o666
