@@ -91,7 +91,7 @@ test "earlier edits stay, unless they're undone or had no effect" with scenarios
     write_file("machine.json", `{"db": {"host": "site", "port": 2}, "debug": {"$remove": true}}`)
     will_type(`{"db": {"host": "site", "port": 2}, "debug": true}`)
     expect run_command(edit_machine).stdout
-      == "+ debug: true\nDropping 1 overlay entry that had no effect.\n"
+      == "+ debug: true\nDropping 1 overlay entry that had no effect.\n  db.host\n"
     expect json_in("/tmp/editor/shown") == `{"db":{"host":"site","port":2}}`
     expect json_in("machine.json") == `{"db":{"port":2}}`
   })
@@ -590,13 +590,44 @@ test "the summary of a resumed edit compares it with today's tree" with scenario
     )
     write_file("d.json", `{"name": "x", "proxy": {"port": 3128, "tls": true}, "workers": 4}`)
     expect run_command(resume_as_is) == CommandResult {
-      stdout: "- debug: true\n+ proxy.port: 3128\nDropping 1 overlay entry that had no effect.\n",
+      stdout: "- debug: true\n+ proxy.port: 3128\n"
+        + "Dropping 1 overlay entry that had no effect.\n  workers\n",
       stderr: "Wrote m.json.\n",
     }
 
     expect json_in("m.json")
       == `{"debug":{"$remove":true},"name":{"$remove":true},`
         + `"proxy":{"host":"p1","port":3128,"tls":true}}`
+  })
+}
+
+test "each dropped entry is named, and a group comes before its keys" with scenarios {
+  start = `{"a.b": 1, "db": {"host": "h", "pool": 5}, "port": 1, "tls": true}`
+  with_files([("base.json", start), ("d.json.start", start)], () => {
+    write_file("m.json", `{"tls": true, "old": {"$remove": true}, "db": {"pool": 5}, "a.b": 1}`)
+    write_file("d.json", start.replace(`"port": 1`, `"port": 2`))
+    expect run_command(resume_as_is) == CommandResult {
+      stdout: "~ port: 1 -> 2\nDropping 5 overlay entries that had no effect.\n"
+        + "  \"a.b\"\n  db\n  db.pool\n  old\n  tls\n",
+      stderr: "Wrote m.json.\n",
+    }
+  })
+}
+
+test "an entry that the edit gives a new value isn't listed or counted" with scenarios {
+  start = `{"db": {"host": "h", "pool": 5}, "port": 1}`
+  with_files([("base.json", start), ("d.json.start", start)], () => {
+    write_file("m.json", `{"db": {"pool": 5}, "port": 1}`)
+    write_file("d.json", `{"db": {"host": "k", "pool": 5}, "port": 2}`)
+    expect run_command("{resume_as_is} --dry-run") == previewed(
+      "~ db.host: \"h\" -> \"k\"\n~ port: 1 -> 2\n"
+        + "Dropping 1 overlay entry that had no effect.\n  db.pool\n"
+        + "\{\n  \"db\": \{\n    \"host\": \"k\"\n  },\n  \"port\": 2\n}\n"
+    )
+
+    write_file("d.json", `{"db": {"host": "h", "pool": 6}, "port": 1}`)
+    write_file("m.json", `{"db": {"pool": 5}}`)
+    expect run_command(resume_as_is).stdout == "~ db.pool: 5 -> 6\n"
   })
 }
 
@@ -731,7 +762,7 @@ test "a dry run prints an empty overlay, and leaves the old one" with scenarios 
   with_files([("base.json", below), ("d.json.start", merged), ("d.json", below)], () => {
     write_file("m.json", merged)
     expect run_command("{resume_as_is} --dry-run")
-      == previewed("~ a: 5 -> 1\nDropping 1 overlay entry that had no effect.\n\{}\n")
+      == previewed("~ a: 5 -> 1\nDropping 1 overlay entry that had no effect.\n  b\n\{}\n")
     expect read_file("m.json") == merged
   })
 }
