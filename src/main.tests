@@ -1074,6 +1074,37 @@ test "for any files and any edit, it shows, prints and writes what the model doe
   })
 }
 
+// The harm that must never happen: an entry leaves the overlay, and no line of the summary is about
+// it. Most of these entries only repeat the base, which few do in the test above.
+test "every entry that leaves the overlay is named, unless the edit changed its value" (
+  base_puts: Puts,
+  pinned: Puts,
+  machine_puts: Puts,
+  my_puts: Puts,
+) with scenarios {
+  with_tool(() => {
+    (_, below) = write_stack(base_puts + pinned, [])
+    previous = model.overlay_from(pinned + machine_puts)
+    shown = model.merged(below, previous)
+    edited = model.merged(shown, model.overlay_from(my_puts))
+    write_file("machine.json", model.overlay_json(previous))
+    will_type(model.tree_json(edited))
+    printed = run_command("base.json -o machine.json").stdout
+    written = model.smallest_overlay(below, edited)
+    expect json_in("machine.json") == model.overlay_json(written)
+
+    changed = model.differences(shown, edited)
+    for path, _ in previous {
+      is_named = printed.contains("\n  {model.spelled(path)}\n")
+      is_changed =
+        changed.any(other => model.is_at_or_below(other, path) or model.is_at_or_below(path, other))
+      expect if written.has(path) { not is_named } else { is_named or is_changed }
+    }
+
+    expect printed == model.summary(below, previous, edited)
+  })
+}
+
 // What the user says about the clashes. They take each side in turn, starting with mine if true.
 type Settling = none_of_them | all_but_one(Bool) | all(Bool)
 

@@ -61,7 +61,10 @@ pub fn merged(tree: Entries, overlay: Entries) -> Entries {
 pub fn differences(first: Entries, second: Entries) -> List<List<Key>> {
   var paths = first.keys()
   for path, _ in second { paths.push_unique(path) }
-  paths.retain(path => first.get(path) != second.get(path))
+  in_order(paths.filter(path => first.get(path) != second.get(path)))
+}
+
+fn in_order(paths: [List<Key>]) -> List<List<Key>> {
   paths.sorted_by(path => path.map(key => Int(key)))
 }
 
@@ -117,11 +120,24 @@ pub fn summary(base: Entries, previous: Entries, edited: Entries) -> Text {
 
   if lines.is_empty() { lines = "No changes.\n" }
 
-  match previous.size - smallest_overlay(base, shown).size {
-    0 => lines
-    1 => lines + "Dropping 1 overlay entry that had no effect.\n"
-    count => lines + "Dropping {count} overlay entries that had no effect.\n"
+  written = smallest_overlay(base, edited)
+  dropped = in_order(previous.keys())
+    .filter(path => not has_effect(base, previous, path) and not written.has(path))
+
+  lines += match dropped.size {
+    0 => ""
+    1 => "Dropping 1 overlay entry that had no effect.\n"
+    count => "Dropping {count} overlay entries that had no effect.\n"
   }
+
+  for path in dropped { lines += "  {spelled(path)}\n" }
+  lines
+}
+
+// Whether the overlay would give another tree without this entry, and all that's below it.
+fn has_effect(base: Entries, overlay: Entries, entry: [Key]) -> Bool {
+  merged(base, overlay.filter((path, _) => not is_at_or_below(path, entry)))
+    != merged(base, overlay)
 }
 
 // The three trees that resuming compares.
