@@ -27,6 +27,7 @@ onto it.
 11. The overlay that a dry run prints is the one that the same run without `--dry-run` would write,
     byte for byte, apart from a newline that's added if it doesn't end with one.
 12. No run writes the overlay if `--dry-run` stands as an argument by itself, before any `--`.
+13. Every entry that leaves the overlay for having no effect is named.
 
 ## Other rules
 - The base is all that's below the overlay that's written: the base file, merged with the lower
@@ -35,9 +36,8 @@ onto it.
 - The order of a list's items counts, and the order of keys doesn't.
 - Keys are shown and written in sorted order. An overlay that's already right keeps its layout.
 - A number keeps its spelling, so changing `1` to `1.0` is a change.
-- The summary compares the edited tree with the one that the files gave when the run began. It also
-  counts the entries that are dropped from the overlay for having no effect, which happens even if you
-  change nothing.
+- The summary compares the edited tree with the one that the files gave when the run began. Entries
+  that had no effect are dropped from the overlay even if you change nothing.
 - An empty overlay is written as `{}`, and its file isn't removed.
 - JSON is strict: no comments, trailing commas, repeated keys or halves of surrogate pairs. The JSON
   library reads up to 10,000 levels and 1 GiB, and a removal marker counts as a level.

@@ -29,6 +29,14 @@ yet. Here sed stands in for the editor:
       "trace": true
     }
 
+An entry of FILE that had no effect is dropped, unless your edit needs one at its path. The summary
+names each, and a group comes before its keys. If one surprises you, check that you named every LOWER.
+
+    Dropping 3 overlay entries that had no effect.
+      db
+      db.pool
+      tls
+
 If the editor fails, or your edit doesn't parse or can't be written, it says where it kept your
 draft, which you can resume as shown below.
 
@@ -190,6 +198,7 @@ keeps your draft and writes nothing. The rules about what's written or printed r
   does.
 - The same for generated drafts, changes by others and choices. That covers how clashes are spelled,
   ordered and named, and that a draft whose files haven't changed gives the very bytes that saving would.
+- That every entry that leaves FILE for having no effect is named, and no other.
 - That a dry run and a real run agree from end to end. Each of those generated cases is run both ways,
   and their output, exit codes and overlays are compared.
 - That a start is named DRAFT.start, and that a run that writes the overlay leaves no draft or start of

@@ -1011,7 +1011,7 @@ type Existing = missing | tidy(Puts) | untidy(Puts)
 type Edit = nothing | restore_base | change(Puts) | replace_all(Puts)
 
 // Writes the base and the lower overlays, and returns their names and the tree that they make.
-fn write_stack(base_puts: Puts, lower: LowerOverlays) -> (List<Text>, Entries) {
+fn write_stack(base_puts: [model.Put], lower: LowerOverlays) -> (List<Text>, Entries) {
   var names: List<Text> = ["base.json"], stacked = model.tree_from(base_puts)
   write_file("base.json", model.tree_json(stacked))
   for index, puts in lower {

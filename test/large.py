@@ -9,10 +9,12 @@ MARKER = {"$remove": True}
 MAX_LEVELS = 10_000
 
 
-def edit(base, edited, *options):
+def edit(base, edited, *options, overlay=None):
     Path("base.json").write_text(base)
     Path("edited.json").write_text(edited)
     Path("overlay.json").unlink(missing_ok=True)
+    if overlay:
+        Path("overlay.json").write_text(overlay)
     return subprocess.run(
         [os.environ["PROGRAM"], "base.json", "-o", "overlay.json", *options],
         env={**os.environ, "VISUAL": "cp edited.json", "TMPDIR": os.getcwd()},
@@ -53,6 +55,13 @@ assert result.returncode == 1, result.stderr
 deleted = sorted(base.keys() - edited.keys())
 assert [line.partition(":")[0] for line in result.stdout.splitlines()] == [f"! {k}" for k in deleted]
 
+# An overlay that only repeats the base has each of its entries dropped, and named.
+result = edit(json.dumps(base), json.dumps(base), overlay=json.dumps(base))
+assert result.returncode == 0, result.stderr
+named = [f"  {key}{below}" for key in sorted(base) for below in ("", ".id", ".list")]
+count = "Dropping 900,000 overlay entries that had no effect."
+assert result.stdout.splitlines() == ["No changes.", count, *named]
+
 deepest = nested(MAX_LEVELS, '{"x":1,"y":1}')
 result = edit(deepest, nested(MAX_LEVELS, '{"x":2,"y":1}'))
 assert result.returncode == 0, result.stderr
@@ -62,6 +71,11 @@ mine, theirs = nested(MAX_LEVELS, '{"x":2,"y":1}'), nested(MAX_LEVELS, '{"x":3,"
 result = resume(deepest, mine, theirs, "--mine", "a." * (MAX_LEVELS - 1) + "x")
 assert result.returncode == 0, result.stderr
 assert "".join(Path("overlay.json").read_text().split()) == nested(MAX_LEVELS, '{"x":2}')
+
+result = edit(deepest, deepest, overlay=deepest)
+assert result.returncode == 0, result.stderr
+assert result.stdout.count("\n  ") == MAX_LEVELS + 1
+assert result.stdout.endswith("\n  " + "a." * (MAX_LEVELS - 1) + "y\n")
 
 # A marker takes one more level than its key, so this overlay couldn't be read back.
 result = edit(deepest, nested(MAX_LEVELS, '{"x":1}'))

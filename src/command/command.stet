@@ -297,15 +297,14 @@ fn save_edit(options: Options, opened: Layers, today: Tree, text: Str, start: re
 
   derived = overlay.derive(opened.base, edited)
   derived_text = text_for(derived, opened)
+  dropped = summary.describe_dropped(opened.base, opened.overlay, derived)
   if not reproduction.passes(opened.base, derived, derived_text, edited) {
     fail Refusal { reason: "the derived overlay doesn't read back as the edited tree" }
   }
 
   proof overlay.equal_to_derived_is_smallest(opened.base, overlay_file.parse(derived_text), edited)
 
-  lines =
-    summary.describe_edit(today, edited) + summary.describe_dropped(opened.base, opened.overlay)
-  io.write_stdout(lines) catch e {
+  io.write_stdout(summary.describe_edit(today, edited) + dropped) catch e {
     fail Refusal { reason: "can't show the summary: {e.unquoted()}" }
   }
 

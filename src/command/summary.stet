@@ -44,20 +44,39 @@ fn side(value: Value?) -> Text {
   if value is some(present) { tree.render_line(present) } else { "(absent)" }
 }
 
-// The written overlay lacks any entries of the old one that had no effect. The user can't see those
-// in the editor, so this returns a line that mentions them, or nothing if there were none.
-internal fn describe_dropped(base: Tree, previous: Overlay) -> Text {
+// The written overlay lacks any entries of the old one that had no effect, unless the edit gave
+// them one. The user can't see those in the editor, so this returns lines that count and name them,
+// or nothing if there were none.
+internal fn describe_dropped(base: Tree, previous: Overlay, written: Overlay) -> Text {
   needed = overlay.derive(base, overlay.apply(base, previous))
-  dropped = count_entries(previous) - count_entries(needed)
-  if dropped == 0 { return "" }
-  "Dropping {dropped.with_noun("overlay entry", "overlay entries")} that had no effect.\n"
+  var paths = List<Text>()
+  add_dropped(edit paths, "", previous, needed, written)
+  if paths.is_empty() { return "" }
+
+  count = paths.size.with_noun("overlay entry", "overlay entries")
+  var lines = "Dropping {count} that had no effect.\n"
+  for path in paths { lines.add("  {path}\n") }
+  lines
 }
 
-fn count_entries(entries: Overlay) -> Int {
-  var count = entries.size
-  for _, change in entries {
-    if change is :merge(inner) { count += count_entries(inner) }
+fn add_dropped(
+  edit paths: List<Text>,
+  prefix: Str,
+  previous: Overlay,
+  needed: Overlay,
+  written: Overlay,
+) {
+  for key in previous.keys().sorted() {
+    path = prefix + tree.path_step(key)
+    if not needed.has(key) and not written.has(key) { paths.push(path) }
+    if previous[key] is :merge(inner) {
+      add_dropped(edit paths, "{path}.", inner, entries_in(needed, key), entries_in(written, key))
+    }
   }
+}
 
-  count
+const no_entries = Overlay()
+
+fn entries_in(entries: Overlay, key: Str) -> read Overlay {
+  if entries.get(key) is some(:merge(inner)) { inner } else { no_entries }
 }

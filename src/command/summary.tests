@@ -26,11 +26,23 @@ test "odd keys are quoted, and nothing can act on the terminal" {
     == [`+ a."": 1`, `+ "a.b": "\u001b"`, `+ "\u202e\n": 2`]
 }
 
-test "entries that had no effect are counted" {
+fn dropped_from(previous: Str, written: Str) -> Text {
   base = tree.parse(`{"a": 1, "b": {"c": 2, "d": 3}}`)
-  expect describe_dropped(base, overlay_file.parse(`{"a": 2}`)) == ""
-  expect describe_dropped(
-    base,
-    overlay_file.parse(`{"b": {"c": 2, "d": 4}, "e": {"$remove": true}}`),
-  ) == "Dropping 2 overlay entries that had no effect.\n"
+  describe_dropped(base, overlay_file.parse(previous), overlay_file.parse(written))
+}
+
+test "entries that had no effect are counted and named" {
+  expect dropped_from(`{"a": 2}`, `{"a": 2}`) == ""
+  expect dropped_from(`{"b": {"c": 2, "d": 4}, "e": {"$remove": true}}`, `{"b": {"d": 4}}`)
+    == "Dropping 2 overlay entries that had no effect.\n  b.c\n  e\n"
+}
+
+test "a group that the edit deletes still has an entry, but its keys don't" {
+  expect dropped_from(`{"b": {"c": 2}}`, `{"b": {"$remove": true}}`)
+    == "Dropping 1 overlay entry that had no effect.\n  b.c\n"
+}
+
+test "a dropped entry is spelled as the setting is, and not as the overlay escapes it" {
+  expect dropped_from(`{"$$remove": {"$remove": true}}`, `{}`)
+    == "Dropping 1 overlay entry that had no effect.\n  \"$remove\"\n"
 }
