@@ -650,6 +650,78 @@ test "with --no-edit, a refusal names the draft itself, and makes no new one" wi
   })
 }
 
+fn marker_reason(path: Str) -> Text {
+  `the edited tree has {"$remove": true} at `
+    + "{path}, but that only removes a key in an overlay, so delete the key instead"
+}
+
+test "a removal marker that's typed in the editor is refused, and the edit is kept" with scenarios {
+  with_tool(() => {
+    typed = `{"db": {"host": "site", "port": 1}, "debug": {"$remove": true}}`
+    will_type(typed)
+    result = run_command(edit_machine)
+    expect read_file("machine.json") is none and result.stdout == ""
+    expect draft_after(result, marker_reason("debug")) == typed
+  })
+}
+
+test "the first marker in the summary's order is named, in a dry run too" with scenarios {
+  option = each("", "--dry-run")
+  (start, draft, path) = each(
+    (`{"debug": true}`, `{"debug": {"$remove": true}}`, "debug"),
+    (
+      `{"trace": true}`,
+      `{"trace": {"$remove": true}, "log": {"level": 1, "file": {"$remove": true}}}`,
+      "log.file",
+    ),
+    (`{}`, `{"a.b": {"$remove": {"\u0024remove": true}}}`, `"a.b"."$remove"`),
+  )
+
+  with_files([("base.json", start), ("d.json.start", start), ("d.json", draft)], () => {
+    expect run_command("{resume_as_is} {option}") == kept_in_draft(marker_reason(path))
+    expect read_file("m.json") is none
+  })
+}
+
+test "a clash is reported before a marker, which only counts if it's in the result" with scenarios {
+  with_files([("base.json", `{"a": 3}`), ("d.json.start", `{"a": 1}`)], () => {
+    write_file("d.json", `{"a": {"$remove": true}}`)
+    expect run_command(resume_as_is)
+      == kept_in_draft(clash_reason, "! a: was 1, mine \{\"$remove\":true}, theirs 3\n")
+    expect run_command("{resume_as_is} --mine a") == kept_in_draft(marker_reason("a"))
+    expect run_command("{resume_as_is} --theirs a")
+      == CommandResult { stdout: "No changes.\n", stderr: "Wrote m.json.\n" }
+  })
+}
+
+test "a marker that's already a setting is left alone, and so is whatever only looks like one"
+    with scenarios {
+  with_files([("base.json", `{"a": 1}`), ("m.json", `{"odd": {"$$remove": true}}`)], () => {
+    write_file("d.json.start", `{"a": 1, "odd": {"$remove": true}}`)
+    write_file(
+      "d.json",
+      `{"a": [{"k": {"$remove": true}}], "b": {"$remove": false}, `
+        + `"c": {"$remove": true, "x": 1}, "odd": {"$remove": true}}`,
+    )
+    expect run_command(resume_as_is) == CommandResult {
+      stdout: "~ a: 1 -> [\{\"k\":\{\"$remove\":true}}]\n+ b: \{\"$remove\":false}\n"
+        + "+ c: \{\"$remove\":true,\"x\":1}\n",
+      stderr: "Wrote m.json.\n",
+    }
+
+    expect json_in("m.json")
+      == `{"a":[{"k":{"$remove":true}}],"b":{"$$remove":false},"c":{"$$remove":true,"x":1},`
+        + `"odd":{"$$remove":true}}`
+  })
+}
+
+test "the whole tree is no key's value, so it may look like a marker" with scenarios {
+  with_files([("base.json", `{}`), ("d.json.start", `{}`), ("d.json", `{"$remove": true}`)], () => {
+    expect run_command(resume_as_is).exit_code == 0
+    expect json_in("m.json") == `{"$$remove":true}`
+  })
+}
+
 test "whatever fails, a resumed overlay is the old one or the new one, and the draft stays"
     with scenarios {
   with_tool(() => {
