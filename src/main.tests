@@ -1080,7 +1080,8 @@ type LowerOverlays = List<Puts> where it.size <= 3
 type Existing = missing | tidy(Puts) | untidy(Puts)
 
 // What the user does in the editor.
-type Edit = nothing | restore_base | change(Puts) | replace_all(Puts)
+type Edit = nothing | restore_base | change(Puts) | replace_all(Puts) | type_markers(Aboves)
+type Aboves = List<model.Above> where it.size <= 3
 
 // Writes the base and the lower overlays, and returns their names and the tree that they make.
 fn write_stack(base_puts: [model.Put], lower: LowerOverlays) -> (List<Text>, Entries) {
@@ -1118,10 +1119,19 @@ test "for any files and any edit, it shows, prints and writes what the model doe
       :restore_base => below
       :change(puts) => model.merged(shown, model.overlay_from(puts))
       :replace_all(puts) => model.tree_from(puts)
+      :type_markers(paths) => model.with_markers(shown, paths)
     }
 
     if action is not :nothing { will_type(model.tree_json(edited)) }
-    expect run_after_dry_run("{names.join(" ")} -o machine.json") == CommandResult {
+    old_overlay = read_file("machine.json")
+    result = run_after_dry_run("{names.join(" ")} -o machine.json")
+    if model.typed_marker(shown, edited) is some(path) {
+      expect result.stdout == "" and read_file("machine.json") == old_overlay
+      expect draft_after(result, marker_reason(path)) == model.tree_json(edited)
+      return
+    }
+
+    expect result == CommandResult {
       stdout: model.summary(below, previous, edited),
       stderr: "Wrote machine.json.\n",
     }
@@ -1162,6 +1172,11 @@ test "every entry that leaves the overlay is named, unless the edit changed its 
     write_file("machine.json", model.overlay_json(previous))
     will_type(model.tree_json(edited))
     printed = run_command("base.json -o machine.json").stdout
+    if model.typed_marker(shown, edited) is not none {
+      expect json_in("machine.json") == model.overlay_json(previous)
+      return
+    }
+
     written = model.smallest_overlay(below, edited)
     expect json_in("machine.json") == model.overlay_json(written)
 
@@ -1246,9 +1261,15 @@ test "for any draft and any changes since, resuming prints and writes what the m
     result = run_after_dry_run(command)
     expect read_file("d.json") == model.tree_json(mine)
     expect read_file("d.json.start") == model.tree_json(start)
-    if not unsettled.is_empty() {
+    refusal = if unsettled.is_empty() {
+      model.typed_marker(theirs, edited).map(path => marker_reason(path))
+    } else {
+      some(clash_reason)
+    }
+
+    if refusal is some(reason) {
       expect result.stdout == unsettled
-      expect draft_after(result, clash_reason, start: "d.json.start") == model.tree_json(mine)
+      expect draft_after(result, reason, start: "d.json.start") == model.tree_json(mine)
       expect read_file("machine.json") == model.overlay_json(previous)
       return
     }
@@ -1273,15 +1294,17 @@ test "if the files still give the start, resuming does just what saving would ha
     (_, below) = write_stack(base_puts, [])
     previous = model.overlay_from(machine_puts)
     for name in ["saved.json", "resumed.json"] { write_file(name, model.overlay_json(previous)) }
-    will_type(
-      model.tree_json(model.merged(model.merged(below, previous), model.overlay_from(my_puts)))
-    )
+    shown = model.merged(below, previous)
+    edited = model.merged(shown, model.overlay_from(my_puts))
+    will_type(model.tree_json(edited))
     saved = run_command("base.json -o saved.json")
 
     write_file("/tmp/editor/fails", "")
     draft = draft_path(run_command("base.json -o resumed.json"))
     resumed = run_command("base.json -o resumed.json --resume {draft} --no-edit")
-    expect saved.exit_code == 0 and resumed.exit_code == 0 and resumed.stdout == saved.stdout
+    exit_code = if model.typed_marker(shown, edited) is none { 0 } else { 1 }
+    expect saved.exit_code == exit_code and resumed.exit_code == exit_code
+    expect resumed.stdout == saved.stdout
     expect read_file("resumed.json") == read_file("saved.json")
   })
 }

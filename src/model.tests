@@ -102,6 +102,30 @@ fn json_at(entries: Entries, path: [Key], is_overlay: Bool) -> Text {
 
 pub fn spelled(path: [Key]) -> Text { path.map(key => key.in_summary).join(".") }
 
+// Returns the tree with the removal marker as the value at each of these paths.
+pub fn with_markers(tree: Entries, paths: [Above]) -> Entries {
+  var marked = tree
+  for path in paths {
+    marked.retain((other, _) => not is_at_or_below(other, path))
+    marked = merged(marked, overlay_from([Put { above: path, key: :marker, entry: :leaf(:yes) }]))
+  }
+
+  marked
+}
+
+// The first path at which the edit makes a setting of the removal marker.
+pub fn typed_marker(shown: Entries, edited: Entries) -> Text? {
+  for path in in_order(edited.keys()) {
+    if is_marker_at(edited, path) and not is_marker_at(shown, path) { return spelled(path) }
+  }
+
+  none
+}
+
+fn is_marker_at(tree: Entries, path: [Key]) -> Bool {
+  json_at(tree, path, is_overlay: false) == `{"$remove":true}`
+}
+
 // What the command prints, given the overlay that it started with.
 pub fn summary(base: Entries, previous: Entries, edited: Entries) -> Text {
   shown = merged(base, previous)

@@ -120,6 +120,11 @@ pub fn run(options: Options) fails Failure {
 
   claim before print_overlay(text) { options.dry_run and is_overlay_for_edit(options, text.bytes) }
 
+  // Neither gives a setting the value {"$remove": true}, which the user will have meant as a
+  // removal.
+  claim before file_changes.Snapshot.replace_if_unchanged(_, _, bytes, _) { adds_no_marker(bytes) }
+  claim before print_overlay(text) { adds_no_marker(text.bytes) }
+
   // Its text is worked out from the files and the edited tree alone, so it's the same in both.
   claim before text_for(derived, opened) {
     (any layers.read returned found { identical(found, opened) })

@@ -43,6 +43,18 @@ spec fn is_overlay_for_edit(options: Options, bytes: [u8]) -> Bool {
   }
 }
 
+// The bytes hold an overlay that gives a tree with no marker but those that today's tree has.
+spec fn adds_no_marker(bytes: [u8]) -> Bool {
+  any reproduction.passes(_, _, overlay_text, edited) returned true {
+    bytes == overlay_text.bytes and any layers.read returned opened {
+      not overlay_file.gains_marker(
+        :group(overlay.apply(opened.base, opened.overlay)),
+        :group(edited),
+      )
+    }
+  }
+}
+
 spec fn shows_todays_tree(text: Str) -> Bool {
   any layers.read returned opened {
     text == tree.render(overlay.apply(opened.base, opened.overlay))

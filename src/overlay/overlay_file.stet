@@ -4,13 +4,25 @@
 pub module
 
 import tree { Malformed, Tree, Value }
-import ./overlay { Change, Overlay }
+import ./overlay { Change, Overlay, value_at }
 
 const marker_key = "$remove"
 
 pub fn parse(source: Str) -> Overlay fails Malformed { overlay_of(tree.parse(source)) }
 
 pub fn render(overlay: Overlay) -> Text { tree.render(tree_of(overlay)) }
+
+// Some key, at any depth of `after`, has the marker as its value, and didn't in `before`.
+pub spec fn gains_marker(before: Value?, after: Value) -> Bool {
+  after is :group(keys) and any key, value in keys {
+    (is_marker_value(value) and not is_marker_value(value_at(before, key)))
+      or gains_marker(value_at(before, key), value)
+  }
+}
+
+spec fn is_marker_value(value: Value?) -> Bool {
+  value is some(:group(keys)) and keys.size == 1 and keys.get("$remove") is some(:leaf("true"))
+}
 
 fn marker() -> Tree { Map.of_pairs([(marker_key, :leaf("true"))]) }
 
