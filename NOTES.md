@@ -38,6 +38,9 @@ onto it.
 - A number keeps its spelling, so changing `1` to `1.0` is a change.
 - The summary compares the edited tree with the one that the files gave when the run began. Entries
   that had no effect are dropped from the overlay even if you change nothing.
+- With `--resume`, it's the carried tree that's searched for a typed removal marker, so one that's
+  overruled by `--theirs` doesn't count. The whole tree is no key's value, so it may be
+  `{"$remove": true}`.
 - An empty overlay is written as `{}`, and its file isn't removed.
 - JSON is strict: no comments, trailing commas, repeated keys or halves of surrogate pairs. The JSON
   library reads up to 10,000 levels and 1 GiB, and a removal marker counts as a level.

@@ -122,6 +122,11 @@ value, such as a list or `null`, replaces what's below it. `{"$remove": true}` r
 setting is itself named `$remove`, an overlay spells it `$$remove`, and `$$remove` takes a third `$`.
 Nothing inside a list is special.
 
+In the editor, you remove a key by deleting it. If you give a key the value `{"$remove": true}` there,
+outside any list, your edit is refused as a typo would be, and the message names the first such path.
+A setting that already has that value is left alone. If you really want to add one, write it by hand in
+the overlay, as `"key": {"$$remove": true}`.
+
 ## What's proved
 These rules are proved for every input, within the limits under "Where the proofs stop".
 
@@ -149,6 +154,8 @@ Writing FILE:
 - What's written is the smallest overlay that turns the base, which is BASE merged with each LOWER, into
   the tree that you saved. With `--resume`, that tree is first carried onto today's. This holds for an
   old file whose layout is kept too.
+- It gives no key the value `{"$remove": true}`, outside a list, unless that key already had it. It's
+  only tested that the refusal names the first such path, and comes after any clashes.
 - The files are read again after the summary. Nothing is written if the base's settings or FILE's bytes
   have changed since they were first read.
 - The only other files written are the editor's, in a new folder that only you can open, and this run's

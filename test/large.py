@@ -77,6 +77,12 @@ assert result.returncode == 0, result.stderr
 assert result.stdout.count("\n  ") == MAX_LEVELS + 1
 assert result.stdout.endswith("\n  " + "a." * (MAX_LEVELS - 1) + "y\n")
 
+# However long the path of a typed marker is, the message still ends with the draft.
+result = edit(deepest, nested(MAX_LEVELS, json.dumps(MARKER)))
+assert result.returncode == 1 and result.stdout == "", result.stderr
+assert " at " + "a." * (MAX_LEVELS - 2) + "a, " in result.stderr, result.stderr
+assert Path(result.stderr.partition("Your draft is kept in ")[2].strip()).exists()
+
 # A marker takes one more level than its key, so this overlay couldn't be read back.
 result = edit(deepest, nested(MAX_LEVELS, '{"x":1}'))
 assert result.returncode == 1 and "doesn't read back" in result.stderr, result.stderr

@@ -300,6 +300,7 @@ fn save_edit(options: Options, opened: Layers, today: Tree, text: Str, start: re
     mine
   }
 
+  refuse_typed_marker(today, edited)
   derived = overlay.derive(opened.base, edited)
   derived_text = text_for(derived, opened)
   dropped = summary.describe_dropped(opened.base, opened.overlay, derived)
@@ -367,6 +368,16 @@ fn carry_changes(start: Tree, mine: Tree, today: Tree, choices: carry.Choices) -
     fail Refusal {
       reason: "your changes clash with others made since your edit began. "
         + "Settle each clash with --mine PATH or --theirs PATH",
+    }
+  }
+}
+
+// In a tree, the marker would be an ordinary object, and not the removal that the user meant.
+fn refuse_typed_marker(today: Tree, edited: Tree) {
+  if overlay_file.first_new_marker(today, edited) is some(path) {
+    fail Refusal {
+      reason: `the edited tree has {"$remove": true} at `
+        + "{path}, but that only removes a key in an overlay, so delete the key instead",
     }
   }
 }

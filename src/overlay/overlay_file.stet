@@ -7,10 +7,33 @@ import tree { Malformed, Tree, Value }
 import ./overlay { Change, Overlay, value_at }
 
 const marker_key = "$remove"
+const no_keys = Tree()
 
 pub fn parse(source: Str) -> Overlay fails Malformed { overlay_of(tree.parse(source)) }
 
 pub fn render(overlay: Overlay) -> Text { tree.render(tree_of(overlay)) }
+
+// Returns the first path, in sorted order, at which `after` has the marker as a value and `before`
+// doesn't.
+pub fn first_new_marker(before: Tree, after: Tree) -> Text? {
+  claim (result is not none) == gains_marker(:group(before), :group(after))
+
+  sorted_keys = after.keys().sorted()
+  prove every key, _ in after { sorted_keys.has(key) }
+  for index, key in sorted_keys {
+    invariant every done in sorted_keys[..index] {
+      (is_marker_value(before.get(done)) or not is_marker_value(after[done]))
+        and not gains_marker(before.get(done), after[done])
+    }
+
+    :group(now) = after[key] else continue
+    was = if before.get(key) is some(:group(keys)) { keys } else { no_keys }
+    if is_marker(now) and not is_marker(was) { return tree.path_step(key) }
+    if first_new_marker(was, now) is some(below) { return "{tree.path_step(key)}.{below}" }
+  }
+
+  none
+}
 
 // Some key, at any depth of `after`, has the marker as its value, and didn't in `before`.
 pub spec fn gains_marker(before: Value?, after: Value) -> Bool {
@@ -25,6 +48,10 @@ spec fn is_marker_value(value: Value?) -> Bool {
 }
 
 fn marker() -> Tree { Map.of_pairs([(marker_key, :leaf("true"))]) }
+
+fn is_marker(keys: Tree) -> Bool {
+  keys.size == 1 and keys.get(marker_key) is some(:leaf("true"))
+}
 
 // Whether the key is "remove" with one or more dollar signs before it.
 fn looks_like_marker(key: Str) -> Bool {
@@ -41,7 +68,7 @@ fn overlay_of(written: Tree) -> Overlay {
     key = if looks_like_marker(written_key) { written_key[1..] } else { written_key[..] }
     overlay[key] = match value {
       :leaf(leaf) => :set(leaf)
-      :group(inner) if inner == marker() => :remove
+      :group(inner) if is_marker(inner) => :remove
       :group(inner) => :merge(overlay_of(inner))
     }
   }
