@@ -21,6 +21,7 @@ fn fake_editor(_name: Str) -> u8 {
 fn play_editor() -> u8 {
   file = Env.get("APP_FILE") else panic("std/user passes the file to sh in this variable")
   io.save("/tmp/editor/shown", io.read("{file}"))
+  if io.exists("/tmp/editor/draws") { io.write_stdout("[screen]") }
   if io.exists("/tmp/editor/typed") { io.save("{file}", io.read("/tmp/editor/typed")) }
   _ = tasks.sleep(10s)
   if io.exists("/tmp/editor/fails") { 3 } else { 0 }
@@ -997,6 +998,29 @@ test "a dry run leaves no draft if nothing was changed in the editor" with scena
     files = all_files()
     expect run_command("{command} --dry-run") == previewed("No changes.\n\{}\n", "machine.json")
     expect all_files() == files
+  })
+}
+
+test "the editor draws on the terminal if there's one, and not in the command's output"
+    with scenarios {
+  command = each(edit_machine, resume_machine)
+  (option, fails_to_edit, printed) =
+    each(("", false, "No changes.\n"), ("--dry-run", false, "No changes.\n\{}\n"), ("", true, ""))
+
+  has_terminal = each(true, false)
+  with_tool(() => {
+    write_draft(`{"db": {"host": "site", "port": 1}, "debug": true}`)
+    write_file("/tmp/editor/draws", "")
+    if fails_to_edit { write_file("/tmp/editor/fails", "") }
+    process =
+      start_command("{command} {option}", has_piped_output: true, has_terminal: has_terminal)
+    result = finish(process)
+    expect result.exit_code == if fails_to_edit { 1 } else { 0 }
+    if has_terminal {
+      expect result.stdout == printed and process.terminal_output().starts_with("[screen]")
+    } else {
+      expect result.stdout == "[screen]{printed}"
+    }
   })
 }
 

@@ -34,7 +34,7 @@ termios.tcsetattr(0, termios.TCSADRAIN, mode)
 class Session:
     """One run of the program, which has got as far as the editor's first save."""
 
-    def __init__(self, on_ctrl_c="carries-on"):
+    def __init__(self, on_ctrl_c="carries-on", options=(), output=None):
         Path("overlay.json").unlink(missing_ok=True)
         self.screen = ""
         self.pid, self.terminal = pty.fork()
@@ -42,10 +42,12 @@ class Session:
             # A script that's run in the background or by nohup starts with some of these ignored.
             for kind in (signal.SIGINT, signal.SIGTERM, signal.SIGHUP):
                 signal.signal(kind, signal.SIG_DFL)
+            if output:
+                os.dup2(output.fileno(), 1)
             editor = f"{sys.executable} editor.py {on_ctrl_c}"
             os.execve(
                 os.environ["PROGRAM"],
-                ["edit-tree", "base.json", "-o", "overlay.json"],
+                ["edit-tree", "base.json", "-o", "overlay.json", *options],
                 {**os.environ, "VISUAL": editor, "TMPDIR": os.path.abspath("drafts")},
             )
         self.wait_for("[saved]")
@@ -84,9 +86,9 @@ class Session:
         assert json.loads(Path("overlay.json").read_text()) == {"a": 2}
         assert os.listdir("drafts") == []
 
-    def expect_draft(self, code, reason):
+    def expect_draft(self, code, preceded_by):
         assert self.finish() == code, self.screen
-        message = f"edit-tree: {reason}. Use --resume to carry on. Your draft is kept in "
+        message = f"{preceded_by}Use --resume to carry on. Your draft is kept in "
         _, found, path = self.screen.partition(message)
         assert found, self.screen
         expect_only_draft(Path(path.strip()))
@@ -113,6 +115,13 @@ session = Session()
 session.press(b"q")
 session.expect_written()
 
+# It still has them when a preview is saved, which then holds only what the command printed.
+with open("preview.txt", "w") as preview:
+    session = Session(options=["--dry-run"], output=preview)
+session.press(b"q")
+session.expect_draft(0, "Would write overlay.json.\r\n")
+assert Path("preview.txt").read_text() == '~ a: 1 -> 2\n{\n  "a": 2\n}\n'
+
 # Ctrl-C is the editor's to handle, and doesn't stop the command.
 session = Session()
 session.press(CTRL_C)
@@ -123,13 +132,13 @@ session.expect_written()
 # If Ctrl-C ends the editor, what it had saved is kept.
 session = Session(on_ctrl_c="dies")
 session.press(CTRL_C)
-session.expect_draft(1, "the editor was killed by signal 2")
+session.expect_draft(1, "edit-tree: the editor was killed by signal 2. ")
 
 # A signal to the command stops the editor, and the command says where the draft is.
 for kind in (signal.SIGTERM, signal.SIGHUP):
     session = Session()
     os.kill(session.pid, kind)
-    session.expect_draft(-kind, "the editor was stopped")
+    session.expect_draft(-kind, "edit-tree: the editor was stopped. ")
 
 # If the terminal is closed, there's nowhere to say it, but the draft is still kept.
 session = Session()
