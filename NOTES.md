@@ -69,6 +69,8 @@ onto it.
 - A dry run prints a kept layout as it is, with no escapes for characters that a terminal would act on.
 - If the disk fails just after the overlay is replaced, that's reported as a failure and the draft
   is kept, since the new overlay might not survive a power cut.
+- Only the editor's standard output is moved to the terminal. It shares the command's standard input and
+  standard error, and without a terminal, its standard output too.
 - Ctrl-\ is treated like Ctrl-C. A signal waits for the tree that's being parsed or checked, and
   sending it again doesn't hurry that. Rule 5 holds within the limits that README.md gives.
 - All the files have to be regular files, and the overlay can't also be the base or a lower overlay.

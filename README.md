@@ -41,7 +41,8 @@ If the editor fails, or your edit doesn't parse or can't be written, it says whe
 draft, which you can resume as shown below.
 
 The editor has to stay running until you've finished, as `code --wait` does. If it returns at once,
-the tree is taken to be unchanged.
+the tree is taken to be unchanged. If the command has a terminal, the editor's screen goes there, even
+if you redirect the command's output, as in `--dry-run > preview.txt`.
 
 It exits with 0 if the overlay was written or a dry run printed it, with 1 if the edit wasn't saved,
 and with 2 for a wrong command line, a file that it can't use or no editor.
@@ -217,8 +218,8 @@ keeps your draft and writes nothing. The rules about what's written or printed r
 - Reading and writing JSON and removal markers, including that spacing, escapes and the order of keys
   make no difference.
 - That FILE is refused if it's BASE or a LOWER under another name, or if it's given twice.
-- That the editor gets the terminal and Ctrl-C, and that a signal leaves you a draft and a message. If
-  you redirect the command's output, the editor's screen goes there too.
+- That the editor gets the terminal and Ctrl-C, even if the command's output is redirected, and that a
+  signal leaves you a draft and a message.
 - That a draft and its start outlast `kill -9`, and that others can't read them.
 - That messages reach the screen, and the exit codes.
 - That of two edits at once only one is written, and that a crash or a failing disk leaves the old

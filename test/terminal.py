@@ -122,6 +122,15 @@ session.press(b"q")
 session.expect_draft(0, "Would write overlay.json.\r\n")
 assert Path("preview.txt").read_text() == '~ a: 1 -> 2\n{\n  "a": 2\n}\n'
 
+# The same goes for a real run into a pipe.
+reader, writer = os.pipe()
+with open(writer, "w") as pipe:
+    session = Session(output=pipe)
+session.press(b"q")
+assert session.finish() == 0 and session.screen == "[saved]Wrote overlay.json.\r\n", session.screen
+with open(reader) as pipe:
+    assert pipe.read() == "~ a: 1 -> 2\n"
+
 # Ctrl-C is the editor's to handle, and doesn't stop the command.
 session = Session()
 session.press(CTRL_C)

@@ -9,6 +9,7 @@ import io
 import overlay { Overlay }
 import system
 import tasks
+import terminal { NoTerminal }
 import tree { Tree }
 import user
 import overlay/carry
@@ -263,7 +264,7 @@ fn run_editor(text: Str, start: Str) -> Text {
     fail Failure.not_started("can't make a temporary folder: {e.unquoted()}")
   }
 
-  outcome = user.any_editor(text, folder, ".json") catch e {
+  outcome = open_editor(text, folder) catch e {
     drafts.tidy_editor_folder(folder)
     fail Failure.not_saved("the editor's file can't be used: {e.unquoted()}")
   }
@@ -280,6 +281,13 @@ fn run_editor(text: Str, start: Str) -> Text {
       draft = drafts.add_start(path, start)
       fail Failure.not_saved("{editor_problem(status)}. {draft.whereabouts()}")
     }
+  }
+}
+
+// The editor draws on the terminal if there is one, wherever this command's own output goes.
+fn open_editor(text: Str, folder: Path) -> user.EditResult {
+  terminal.take_over_output(() => user.any_editor(text, folder, ".json")) catch NoTerminal(_) {
+    user.any_editor(text, folder, ".json")
   }
 }
 
