@@ -23,6 +23,7 @@ fn play_editor() -> u8 {
   io.save("/tmp/editor/shown", io.read("{file}"))
   if io.exists("/tmp/editor/draws") { io.write_stdout("[screen]") }
   if io.exists("/tmp/editor/typed") { io.save("{file}", io.read("/tmp/editor/typed")) }
+  if io.exists("/tmp/editor/unsaved") { io.save("{file}.swp", io.read("/tmp/editor/unsaved")) }
   _ = tasks.sleep(10s)
   if io.exists("/tmp/editor/fails") { 3 } else { 0 }
 }
@@ -195,6 +196,26 @@ test "a signal stops the editor, and the draft is kept, changed or not" with sce
     expect draft_after(finish(process), "the editor was stopped", signal.exit_code())
       == if is_changed { `{"a": 1}` } else { read_file("/tmp/editor/shown") }
     expect read_file("machine.json") is none
+  })
+}
+
+// Returns the folder that the first line of standard error names, and the result without that line.
+fn without_left_files(result: CommandResult) -> (Text, CommandResult) {
+  (line, rest) = result.stderr.cut('\n')
+  folder =
+    line.strip_prefix("The editor left files in ") else panic("no folder in: {result.stderr}")
+  (folder, CommandResult { ..result, stderr: rest else "" })
+}
+
+test "if a signal stops the editor, it says where the unsaved typing is" with scenarios {
+  with_tool(() => {
+    write_file("/tmp/editor/unsaved", "typing")
+    process = start_editing(edit_machine)
+    process.signal(:term)
+    (folder, rest) = without_left_files(finish(process))
+    expect draft_after(rest, "the editor was stopped", 143) == read_file("/tmp/editor/shown")
+    expect all_files().filter(path => path.starts_with("{folder}/")).map(path => read_file(path))
+      == ["typing"]
   })
 }
 

@@ -53,6 +53,14 @@ edit 1 'sh editor.sh'
 [ "$(cat "$(draft_path)")" = '{}' ]
 [ -z "$(readable_by_others)" ] || { echo "others can read $(readable_by_others)"; exit 1; }
 
+# If a failed editor leaves anything else, even a hidden file or a folder, a line says where.
+for left in 'touch .swap' 'mkdir backups' 'echo "{}" > "$1"; touch other.start'; do
+  printf '%s\n' 'cd "$(dirname "$1")"' 'pwd' "$left" 'exit 1' > editor.sh
+  edit 1 "sh editor.sh > folder"
+  [ "$(sed '$d' err)" = "The editor left files in $(cat folder)" ] || { cat err; exit 1; }
+  [ -n "$(ls -A "$(cat folder)")" ] && [ -f "$(draft_path)" ] || exit 1
+done
+
 # An editor that removes its file isn't taken to have deleted every key.
 edit 1 rm
 grep -q "the editor's file can't be used: $TMPDIR/" err
