@@ -25,6 +25,7 @@ fn play_editor() -> u8 {
   if io.exists("/tmp/editor/typed") { io.save("{file}", io.read("/tmp/editor/typed")) }
   if io.exists("/tmp/editor/unsaved") { io.save("{file}.swp", io.read("/tmp/editor/unsaved")) }
   _ = tasks.sleep(10s)
+  if io.exists("/tmp/editor/removes") { io.remove("{file}") }
   if io.exists("/tmp/editor/fails") { 3 } else { 0 }
 }
 
@@ -216,6 +217,42 @@ test "if a signal stops the editor, it says where the unsaved typing is" with sc
     expect draft_after(rest, "the editor was stopped", 143) == read_file("/tmp/editor/shown")
     expect all_files().filter(path => path.starts_with("{folder}/")).map(path => read_file(path))
       == ["typing"]
+  })
+}
+
+type EditorEnding = exits_with_3 | removes_its_file | does_both | stopped(unix.SignalKind)
+
+test "however the editor fails, each file that's left is named, or its folder is" with scenarios {
+  command = each(edit_machine, "{resume_machine} --dry-run")
+  ending =
+    each(EditorEnding.exits_with_3, :removes_its_file, :does_both, :stopped(:term), :stopped(:hup))
+  has_saved = each(true, false)
+  has_unsaved = each(true, false)
+  with_tool(() => {
+    write_draft(`{}`)
+    if has_saved { will_type(`{"a": 1}`) }
+    if has_unsaved { write_file("/tmp/editor/unsaved", "typing") }
+    if ending is :exits_with_3 | :does_both { write_file("/tmp/editor/fails", "") }
+    if ending is :removes_its_file | :does_both { write_file("/tmp/editor/removes", "") }
+    old_files = all_files()
+    process = start_editing(command)
+    if ending is :stopped(signal) { process.signal(signal) }
+    var result = finish(process)
+    var left = all_files().filter(path => not old_files.has(path))
+    if has_unsaved {
+      (folder, rest) = without_left_files(result)
+      expect left.any(path => path.starts_with("{folder}/") and read_file(path) == "typing")
+      left.retain(path => read_file(path) != "typing")
+      result = rest
+    }
+
+    expect result.stderr.starts_with("edit-tree: ") and result.stderr.count("\n") == 1
+    expect left
+      == if ending is :removes_its_file {
+        []
+      } else {
+        [draft_path(result), "{draft_path(result)}.start"]
+      }
   })
 }
 
