@@ -71,6 +71,9 @@ onto it.
   is kept, since the new overlay might not survive a power cut.
 - Only the editor's standard output is moved to the terminal. It shares the command's standard input and
   standard error, and without a terminal, its standard output too.
+- An editor whose file can't be read back counts as failed, so any other files that it left are
+  mentioned. So is its folder if that can't be listed. What a successful editor leaves there stays too,
+  but isn't mentioned.
 - Ctrl-\ is treated like Ctrl-C. A signal waits for the tree that's being parsed or checked, and
   sending it again doesn't hurry that. Rule 5 holds within the limits that README.md gives.
 - All the files have to be regular files, and the overlay can't also be the base or a lower overlay.

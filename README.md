@@ -38,7 +38,9 @@ names each, and a group comes before its keys. If one surprises you, check that 
       tls
 
 If the editor fails, or your edit doesn't parse or can't be written, it says where it kept your
-draft, which you can resume as shown below.
+draft, which you can resume as shown below. Typing that you hadn't saved isn't in the draft, but an
+editor that fails or is stopped may leave it in a file of its own, such as vim's swap file. Such files
+are kept, and a line before that message says `The editor left files in FOLDER`.
 
 The editor has to stay running until you've finished, as `code --wait` does. If it returns at once,
 the tree is taken to be unchanged. If the command has a terminal, the editor's screen goes there, even
@@ -220,6 +222,7 @@ keeps your draft and writes nothing. The rules about what's written or printed r
 - That FILE is refused if it's BASE or a LOWER under another name, or if it's given twice.
 - That the editor gets the terminal and Ctrl-C, even if the command's output is redirected, and that a
   signal leaves you a draft and a message.
+- That the files that a failed editor leaves are kept, and their folder is named.
 - That a draft and its start outlast `kill -9`, and that others can't read them.
 - That messages reach the screen, and the exit codes.
 - That of two edits at once only one is written, and that a crash or a failing disk leaves the old

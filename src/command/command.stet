@@ -266,6 +266,7 @@ fn run_editor(text: Str, start: Str) -> Text {
 
   outcome = open_editor(text, folder) catch e {
     drafts.tidy_editor_folder(folder)
+    drafts.mention_left_files(folder, e.path)
     fail Failure.not_saved("the editor's file can't be used: {e.unquoted()}")
   }
 
@@ -275,10 +276,12 @@ fn run_editor(text: Str, start: Str) -> Text {
     :no_editor => fail Failure.not_started("set VISUAL or EDITOR to your editor")
     :failed(status) => {
       draft = drafts.save(text, start)
+      drafts.mention_left_files(folder, draft.path.display())
       fail Failure.not_saved("{editor_problem(status)}. {drafts.keep(draft, text)}")
     }
     :draft_left(path, status) => {
       draft = drafts.add_start(path, start)
+      drafts.mention_left_files(folder, path.display())
       fail Failure.not_saved("{editor_problem(status)}. {draft.whereabouts()}")
     }
   }

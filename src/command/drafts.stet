@@ -106,3 +106,19 @@ internal fn make_editor_folder() -> Path {
 internal fn tidy_editor_folder(folder: Path) {
   _ = as_cleanup(() => io.remove_folder_if_empty(folder, durable: false)) catch _ { false }
 }
+
+// An editor that fails may leave unsaved typing in its folder, as vim does in a swap file. `named`
+// is the path that the run's last message gives, so that file and its start need no mention.
+internal fn mention_left_files(folder: Path, named: Str) {
+  if may_hold_others(folder, named) {
+    io.print_error("The editor left files in {folder.display()}")
+  }
+}
+
+fn may_hold_others(folder: Path, named: Str) -> Bool {
+  names = tasks.uncanceled(forever, () => io.list_names(folder)) catch e {
+    return e.reason != :missing
+  }
+
+  names.any(name => not named.ends_with("/{name}") and not "{named}.start".ends_with("/{name}"))
+}
