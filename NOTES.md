@@ -1,9 +1,7 @@
 # Notes
 
 ## Open questions about the spec
-- **Should a dry run that succeeds leave a draft?** Other runs that succeed leave none. But a dry run
-  writes no overlay, so removing its draft would lose the edit, against rule 5. So if you changed the
-  text in the editor, the draft is kept, and a second line on standard error says where.
+None.
 
 ## Rules that must always hold
 "The edited tree" is the tree that I saved. With `--resume`, it's today's tree with my changes carried
@@ -66,6 +64,8 @@ onto it.
   that it has been, nothing is written and the draft is kept.
 - Whatever stops a real run before its write stops a dry run in the same way, and no overlay is
   printed. If the overlay can't be printed, the draft is kept and the exit code is 1.
+- A dry run that succeeds keeps its draft if I changed the text in the editor, and a second line on
+  standard error says where.
 - A dry run prints a kept layout as it is, with no escapes for characters that a terminal would act on.
 - If the disk fails just after the overlay is replaced, that's reported as a failure and the draft
   is kept, since the new overlay might not survive a power cut.

@@ -49,6 +49,8 @@ if you redirect the command's output, as in `--dry-run > preview.txt`.
 It exits with 0 if the overlay was written or a dry run printed it, with 1 if the edit wasn't saved,
 and with 2 for a wrong command line, a file that it can't use or no editor.
 
+FILE keeps its permissions, but a change to them during the write may be undone.
+
 While the editor is open, Ctrl-C is the editor's to handle. SIGTERM or SIGHUP stops the editor, and
 once it has closed, those or Ctrl-C stop the command. It first keeps your draft and says where,
 unless it has already succeeded, and then it ends by that signal. There are three limits:
@@ -115,6 +117,9 @@ turn. With `--no-edit`, the message names DRAFT instead.
 A draft that has been resumed and written may be resumed again, by the same four rules. If somebody has
 since put one of your settings back as it was in the start, doing so makes your change again.
 
+A draft doesn't remember which files it was for. Name the same BASE, LOWERs and FILE when you resume it,
+or your changes are carried onto another tree, with no warning.
+
 A draft can't be resumed without its start, so move the two together. If a crash or a full disk has
 left you without one, and you have the merged tree that the edit began from, save that as DRAFT.start.
 Otherwise, run the command as usual and make your changes again.
@@ -124,6 +129,9 @@ The base and the overlays are JSON objects. An overlay's objects are merged key 
 value, such as a list or `null`, replaces what's below it. `{"$remove": true}` removes a key. If a
 setting is itself named `$remove`, an overlay spells it `$$remove`, and `$$remove` takes a third `$`.
 Nothing inside a list is special.
+
+An overlay's group is created even if it only holds removals. So `{"cache": {"ttl": {"$remove": true}}}`
+gives `"cache": {}` if the base has no `cache`, or has one that isn't an object.
 
 In the editor, you remove a key by deleting it. If you give a key the value `{"$remove": true}` there,
 outside any list, your edit is refused as a typo would be, and the message names the first such path.
