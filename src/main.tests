@@ -1390,3 +1390,92 @@ test "if the files still give the start, resuming does just what saving would ha
     expect read_file("resumed.json") == read_file("saved.json")
   })
 }
+
+test "a group that a lower overlay removes comes back without its old keys" with scenarios {
+  start = `{"db": {"host": "site"}, "debug": true}`
+  draft = `{"db": {"host": "site", "port": 1}, "debug": true}`
+  with_files([("base.json", base), ("d.json.start", start), ("d.json", draft)], () => {
+    write_file("no-db.json", `{"db": {"$remove": true}}`)
+    write_file("site.json", site)
+    expect run_command(
+      "base.json no-db.json site.json -o m.json --resume d.json --no-edit --dry-run"
+    ) == previewed("+ db.port: 1\n\{\n  \"db\": \{\n    \"port\": 1\n  }\n}\n")
+    expect read_file("m.json") is none
+  })
+}
+
+test "a number's spelling counts, and a string's escapes and the order of keys don't"
+    with scenarios {
+  start = `{"big": 9007199254740993, "hosts": [{"name": "é", "port": 1}], "proxy": "p", "ratio": 1}`
+  draft = `{"ratio": 1.0, "proxy": null, "hosts": [{"port": 1, "name": "\u00e9"}], `
+    + `"big": 9007199254740992}`
+  with_files([("base.json", start), ("d.json.start", start), ("d.json", draft)], () => {
+    expect run_command("{resume_as_is} --dry-run") == previewed(
+      "~ big: 9007199254740993 -> 9007199254740992\n~ proxy: \"p\" -> null\n~ ratio: 1 -> 1.0\n"
+        + "\{\n  \"big\": 9007199254740992,\n  \"proxy\": null,\n  \"ratio\": 1.0\n}\n"
+    )
+    expect read_file("m.json") is none
+  })
+}
+
+test "an empty group stays, whether it's emptied, new or made by a needless marker" with scenarios {
+  below = `{"cache": false, "log": {"file": "f", "level": 1}}`
+  start = `{"cache": {}, "log": {"file": "f", "level": 1}}`
+  draft = `{"cache": {}, "log": {}, "tls": {}}`
+  with_files([("base.json", below), ("d.json.start", start), ("d.json", draft)], () => {
+    previous = `{"cache": {"ttl": {"$remove": true}}}`
+    write_file("m.json", previous)
+    expect run_command("{resume_as_is} --dry-run") == previewed(
+      "- log.file: \"f\"\n- log.level: 1\n+ tls: \{}\n"
+        + "Dropping 1 overlay entry that had no effect.\n  cache.ttl\n"
+        + "\{\n  \"cache\": \{},\n  \"log\": \{\n    \"file\": \{\n      \"$remove\": true\n    },\n"
+        + "    \"level\": \{\n      \"$remove\": true\n    }\n  },\n  \"tls\": \{}\n}\n"
+    )
+    expect read_file("m.json") == previous
+  })
+}
+
+test "a path is spelled alike in a clash, after --mine, in the summary and as a dropped entry"
+    with scenarios {
+  below = `{"": {"a.b": {"x y": 3, "z": 1}}}`
+  start = `{"": {"a.b": {"x y": 1, "z": 1}}}`
+  draft = `{"": {"a.b": {"x y": 2, "z": 1}}}`
+  with_files([("base.json", below), ("d.json.start", start), ("d.json", draft)], () => {
+    previous = `{"": {"a.b": {"z": 1}}}`
+    write_file("m.json", previous)
+    path = `""."a.b"."x y"`
+    expect run_command(resume_as_is)
+      == kept_in_draft(clash_reason, "! {path}: was 1, mine 2, theirs 3\n")
+    expect read_file("m.json") == previous
+
+    expect run_command("{resume_as_is} --no-edit --mine '{path}'") == CommandResult {
+      stdout: "~ {path}: 3 -> 2\nDropping 1 overlay entry that had no effect.\n  \"\".\"a.b\".z\n",
+      stderr: "Wrote m.json.\n",
+    }
+
+    expect json_in("m.json") == `{"":{"a.b":{"x y":2}}}`
+  })
+}
+
+test "with --no-edit too, the overlay can't be a lower overlay or the start" with scenarios {
+  with_files(
+    [("base.json", `{"a": 1}`), ("d.json.start", `{"a": 1}`), ("d.json", `{"a": 2}`)],
+    () => {
+      write_file("site.json", `{}`)
+      expect run_command("base.json site.json -o ./site.json --resume d.json --no-edit")
+        == not_started("./site.json can't be both the overlay and a file below it")
+      expect run_command("base.json -o ./d.json.start --resume d.json --no-edit")
+        == not_started("d.json.start can't be both the overlay and a draft or its start")
+      expect read_file("site.json") == `{}` and read_file("d.json.start") == `{"a": 1}`
+    },
+  )
+}
+
+test "a key that's repeated inside a list is refused" with scenarios {
+  draft = `{"a": 2, "hosts": [{"port": 1, "port": 2}]}`
+  with_files([("base.json", `{"a": 1}`), ("d.json.start", `{"a": 1}`), ("d.json", draft)], () => {
+    expect run_command(resume_as_is)
+      == kept_in_draft(`the edited tree has the key "port" twice in one object`)
+    expect read_file("m.json") is none
+  })
+}
