@@ -6,6 +6,7 @@ import file_details
 import io
 import system
 import user
+import command/command_line { Options }
 import command/drafts
 import command/stopping
 import overlay/reproduction
@@ -14,20 +15,20 @@ import overlay/reproduction
 claim before file_changes.Snapshot.replace_if_unchanged(_, _, bytes, _) {
   any reproduction.passes(_, _, overlay_text, edited) returned true {
     bytes == overlay_text.bytes
-      and any cli.read<command.Options> returned options { command.is_edited_tree(options, edited) }
+      and any cli.read<Options> returned options { command.is_edited_tree(options, edited) }
   }
 }
 
 // A dry run never gets to that write, which is the only call that changes the overlay's file.
 claim before file_changes.Snapshot.replace_if_unchanged(_, _, _, _) {
-  every cli.read<command.Options> returned options { not options.dry_run }
+  every cli.read<Options> returned options { not options.dry_run }
 }
 
 // It's written by the one run, whose own claims say the rest, with the command line's options.
 claim before file_changes.Snapshot.replace_if_unchanged inside command.run { true }
 
 claim before command.run(options) {
-  not command.run called and any cli.read<command.Options> returned given { given == options }
+  not command.run called and any cli.read<Options> returned given { given == options }
 }
 
 // The only other files that it writes or removes are the editor's, their folder, and the drafts and
@@ -51,7 +52,7 @@ fn report(exit_code: u8, message: Str) -> u8 {
   io.report(exit_code, "edit-tree: {system.unquoted_line(message)}")
 }
 
-fn run_and_report(options: command.Options) -> u8 {
+fn run_and_report(options: Options) -> u8 {
   // The message about an edit that wasn't saved is always reported, and is never taken for success.
   claim after command.run failed :not_saved(message) { report(1, message) called }
   claim (result == 0) == command.run returned _
@@ -88,9 +89,7 @@ fn overlooked_mistake() -> Text? {
 }
 
 fn main() -> u8 {
-  options = cli.read<command.Options>("edit-tree", reject_repeats: true) catch e {
-    return cli.report(e)
-  }
+  options = cli.read<Options>("edit-tree", reject_repeats: true) catch e { return cli.report(e) }
 
   if overlooked_mistake() is some(mistake) {
     return cli.report(cli.invalid("edit-tree", system.unquoted_line(mistake)))

@@ -3,7 +3,7 @@ import cli
 import io
 import settings
 import tree { Tree }
-import ./command
+import ./command_line { Options }
 import ./layers { BadFile }
 
 internal data Resumed { text: Text, start_text: Text, start: Tree }
@@ -58,7 +58,7 @@ fn read_file(path: Path, top: cli.File) -> List<u8> {
 // `settings.load` is covered by `may read config`, which saves allowing every file.
 fn given_start_path(draft: Path) -> Path {
   settings.load(() => {
-    options = cli.given<command.Options>() catch _ { return none }
+    options = cli.given<Options>() catch _ { return none }
     Path.read("{(try options.resume).text()}.start")
   }) else fail BadFile { message: "can't work out the path of {draft.display()}.start" }
 }
