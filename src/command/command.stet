@@ -1,13 +1,11 @@
 // One run of the command, from reading the files to writing the overlay.
 pub module
 
-import exec
 import file_changes
 import file_details
 import io
 import overlay { Overlay }
 import tasks
-import terminal { NoTerminal }
 import tree { Tree }
 import user
 import overlay/carry
@@ -15,6 +13,7 @@ import overlay/overlay_file
 import overlay/reproduction
 import ./command_line { Options }
 import ./drafts
+import ./editor
 import ./layers { Layers }
 import ./resumed
 import ./summary
@@ -195,7 +194,7 @@ fn edit_and_save(
   start_text: Str,
   start: read Tree?,
 ) {
-  text = run_editor(shown, start_text)
+  text = editor.run(shown, start_text)
   draft = drafts.save(text, start_text)
   save_edit(options, opened, today, text, start) catch e {
     fail Failure.not_saved("{e.explained()}. {drafts.keep(draft, text)}")
@@ -211,51 +210,6 @@ fn edit_and_save(
 
 fn read_layers(options: Options) -> Layers {
   layers.read(options.base, options.lower, options.overlay)
-}
-
-// Returns the text that the user saved. If the editor fails, its draft gets this start.
-fn run_editor(text: Str, start: Str) -> Text {
-  folder = drafts.make_editor_folder() catch e {
-    fail Failure.not_started("can't make a temporary folder: {e.unquoted()}")
-  }
-
-  outcome = open_editor(text, folder) catch e {
-    drafts.tidy_editor_folder(folder)
-    drafts.mention_left_files(folder, e.path)
-    fail Failure.not_saved("the editor's file can't be used: {e.unquoted()}")
-  }
-
-  drafts.tidy_editor_folder(folder)
-  match outcome {
-    :saved(edited) => edited
-    :no_editor => fail Failure.not_started("set VISUAL or EDITOR to your editor")
-    :failed(status) => {
-      draft = drafts.save(text, start)
-      drafts.mention_left_files(folder, draft.path.display())
-      fail Failure.not_saved("{editor_problem(status)}. {drafts.keep(draft, text)}")
-    }
-    :draft_left(path, status) => {
-      draft = drafts.add_start(path, start)
-      drafts.mention_left_files(folder, path.display())
-      fail Failure.not_saved("{editor_problem(status)}. {draft.whereabouts()}")
-    }
-  }
-}
-
-// The editor draws on the terminal if there is one, wherever this command's own output goes.
-fn open_editor(text: Str, folder: Path) -> user.EditResult {
-  terminal.take_over_output(() => user.any_editor(text, folder, ".json")) catch NoTerminal(_) {
-    user.any_editor(text, folder, ".json")
-  }
-}
-
-fn editor_problem(status: exec.ExitStatus) -> Text {
-  match status {
-    :exited(code) => "the editor exited with code {code}"
-    :killed(signal) => "the editor was killed by signal {signal}"
-    :not_runnable | :failed(_) => "the editor couldn't be started"
-    :timed_out | :needs_terminal | :too_large | :canceled => "the editor was stopped"
-  }
 }
 
 fn save_edit(options: Options, opened: Layers, today: Tree, text: Str, start: read Tree?) {
