@@ -16,6 +16,7 @@ import ./drafts
 import ./editor
 import ./layers { Layers }
 import ./resumed
+import ./stopping
 import ./summary
 
 part command_rules
@@ -258,10 +259,8 @@ fn print_overlay(text: Str) {
   }
 
   // A signal that came while the files were being read has to make the print fail, as it would the
-  // write. But printing needn't wait, and it takes a real wait to wake the task that watches for
-  // signals. That task may wake just after this one, so it's then given a turn to cancel the run.
-  _ = tasks.sleep(1ms)
-  _ = tasks.sleep(0s)
+  // write.
+  stopping.notice_pending_signal()
 
   ending = if text.ends_with("\n") { "" } else { "\n" }
   io.write_stdout(text + ending) catch e {

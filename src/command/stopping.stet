@@ -18,3 +18,12 @@ pub fn cancel_on_signal(work: fn() -> u8) -> u8 {
     exit_code
   })
 }
+
+// Gives `cancel_on_signal` the chance to cancel the run for a signal that has already come. Call it
+// before a step that needn't wait, such as printing, which would otherwise go ahead.
+internal fn notice_pending_signal() {
+  // It takes a real wait to wake the task that watches for signals. That task may wake just after
+  // this one, so it's then given a turn.
+  _ = tasks.sleep(1ms)
+  _ = tasks.sleep(0s)
+}
