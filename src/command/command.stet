@@ -16,6 +16,7 @@ import ./drafts
 import ./editor
 import ./layers { Layers }
 import ./resumed
+import ./sessions { Session }
 import ./stopping
 import ./summary
 
@@ -169,56 +170,37 @@ pub fn run(options: Options) fails Failure {
   claim succeeds
     == (file_changes.Snapshot.replace_if_unchanged returned _ or print_overlay returned _)
 
-  opened = read_layers(options) catch e { fail Failure.not_started(e.message) }
-  today = overlay.apply(opened.base, opened.overlay)
-  if options.resume is some(file) {
-    earlier = resumed.read(file, options.overlay) catch e { fail Failure.not_started(e.message) }
-    if options.no_edit {
-      save_edit(options, opened, today, earlier.text, earlier.start) catch e {
-        fail Failure.not_saved("{e.explained()}. {drafts.kept_in(file.path())}")
-      }
-    } else {
-      edit_and_save(options, opened, today, earlier.text, earlier.start_text, earlier.start)
+  session = sessions.begin(options) catch e { fail Failure.not_started(e.message) }
+  if options.no_edit and options.resume is some(file) {
+    save_edit(options, session, session.text()) catch e {
+      fail Failure.not_saved("{e.explained()}. {drafts.kept_in(file.path())}")
     }
   } else {
-    shown = tree.render(today)
-    edit_and_save(options, opened, today, shown, shown, none)
+    edit_and_save(options, session)
   }
 }
 
-// `start` is none if the edit begins now, from today's tree.
-fn edit_and_save(
-  options: Options,
-  opened: Layers,
-  today: Tree,
-  shown: Str,
-  start_text: Str,
-  start: read Tree?,
-) {
-  text = editor.run(shown, start_text)
-  draft = drafts.save(text, start_text)
-  save_edit(options, opened, today, text, start) catch e {
+fn edit_and_save(options: Options, session: Session) {
+  text = editor.run(session.text(), session.start_text())
+  draft = drafts.save(text, session.start_text())
+  save_edit(options, session, text) catch e {
     fail Failure.not_saved("{e.explained()}. {drafts.keep(draft, text)}")
   }
 
   // A dry run has written nothing, so the draft is the only copy of what the user typed.
-  if options.dry_run and text != shown {
+  if options.dry_run and text != session.text() {
     io.print_error(drafts.keep(draft, text))
   } else {
     drafts.discard(draft)
   }
 }
 
-fn read_layers(options: Options) -> Layers {
-  layers.read(options.base, options.lower, options.overlay)
-}
-
-fn save_edit(options: Options, opened: Layers, today: Tree, text: Str, start: read Tree?) {
+fn save_edit(options: Options, session: Session, text: Str) {
+  Session { opened, today, origin } = session
   mine = parse_edit(text)
-  edited = if start is some(began) {
-    carry_changes(began, mine, today, options.choices())
-  } else {
-    mine
+  edited = match origin {
+    :fresh(_) => mine
+    :resumed(earlier) => carry_changes(earlier.start, mine, today, options.choices())
   }
 
   refuse_typed_marker(today, edited)
@@ -313,7 +295,7 @@ fn text_for(derived: Overlay, opened: Layers) -> Text uses nothing {
 
 // An editor may stay open for hours, and the edit only makes sense beside the files that it showed.
 fn refuse_if_files_changed(options: Options, opened: Layers) {
-  now = read_layers(options) catch e {
+  now = layers.read(options.base, options.lower, options.overlay) catch e {
     fail Refusal { reason: "a file can no longer be read: {e.message}" }
   }
 
