@@ -1,40 +1,27 @@
-// One run of the command, from reading the files to writing the overlay.
+// One run of the command, and its claims. It reads a session, runs the editor, works out a proposal
+// and delivers it, and each of those steps has a module of its own.
 pub module
 
 import file_changes
 import file_details
 import io
-import overlay { Overlay }
-import tasks
+import overlay
 import tree { Tree }
 import user
 import overlay/carry
 import overlay/overlay_file
 import overlay/reproduction
 import ./command_line { Options }
+import ./delivery
 import ./drafts
 import ./editor
-import ./layers { Layers }
+import ./failures { Failure, Refusal }
+import ./layers
+import ./proposals
 import ./resumed
 import ./sessions { Session }
-import ./stopping
-import ./summary
 
 part command_rules
-
-// Overlays are shared with a team, so only the user's umask limits who can read a new one.
-const new_overlay_mode = 0o666
-
-// Each case holds the message for the user.
-pub type Failure = not_started(Text) | not_saved(Text)
-
-// Why a saved edit didn't become an overlay.
-data Refusal { reason: Text }
-
-// After a signal, whichever step comes next fails, and its own reason would mislead.
-fn Refusal.explained(self) -> Text {
-  if tasks.is_canceled() { "stopped by a signal" } else { @reason }
-}
 
 pub fn run(options: Options) fails Failure {
   // The editor shows the files that the command line names, merged in order, or else its draft.
@@ -75,15 +62,17 @@ pub fn run(options: Options) fails Failure {
     not options.dry_run and is_overlay_for_edit(options, bytes)
   }
 
-  claim before print_overlay(text) { options.dry_run and is_overlay_for_edit(options, text.bytes) }
+  claim before delivery.print_overlay(text) {
+    options.dry_run and is_overlay_for_edit(options, text.bytes)
+  }
 
   // Neither gives a setting the value {"$remove": true}, which the user will have meant as a
   // removal.
   claim before file_changes.Snapshot.replace_if_unchanged(_, _, bytes, _) { adds_no_marker(bytes) }
-  claim before print_overlay(text) { adds_no_marker(text.bytes) }
+  claim before delivery.print_overlay(text) { adds_no_marker(text.bytes) }
 
   // Its text is worked out from the files and the edited tree alone, so it's the same in both.
-  claim before text_for(derived, opened) {
+  claim before proposals.text_for(derived, opened) {
     (any layers.read returned found { identical(found, opened) })
       and any overlay.derive(base, edited) returned smallest {
         identical(smallest, derived)
@@ -109,11 +98,11 @@ pub fn run(options: Options) fails Failure {
   }
 
   // A dry run prints the summary and nothing else, and then finds that the overlay hasn't changed.
-  claim before print_overlay(_) {
+  claim before delivery.print_overlay(_) {
     io.write_stdout.calls.size == 1
       and io.write_stdout returned _
       and (after io.write_stdout returned _ { layers.read returned _ })
-      and any text_for(_, opened) returned _ {
+      and any proposals.text_for(_, opened) returned _ {
         every layers.read returned found {
           found.overlay_snapshot.bytes == opened.overlay_snapshot.bytes
         }
@@ -142,7 +131,7 @@ pub fn run(options: Options) fails Failure {
   claim before drafts.discard(draft) {
     drafts.save returned draft
       and (file_changes.Snapshot.replace_if_unchanged returned _
-        or (print_overlay returned _ and is_text_unchanged()))
+        or (delivery.print_overlay returned _ and is_text_unchanged()))
   }
 
   // If the editor fails with nothing saved, the draft is the text that it was given.
@@ -168,22 +157,22 @@ pub fn run(options: Options) fails Failure {
 
   // It only succeeds by writing the overlay, or in a dry run by printing it.
   claim succeeds
-    == (file_changes.Snapshot.replace_if_unchanged returned _ or print_overlay returned _)
+    == (file_changes.Snapshot.replace_if_unchanged returned _ or delivery.print_overlay returned _)
 
   session = sessions.begin(options) catch e { fail Failure.not_started(e.message) }
   if options.no_edit and options.resume is some(file) {
-    save_edit(options, session, session.text()) catch e {
+    finish(options, session, session.text()) catch e {
       fail Failure.not_saved("{e.explained()}. {drafts.kept_in(file.path())}")
     }
   } else {
-    edit_and_save(options, session)
+    edit_and_finish(options, session)
   }
 }
 
-fn edit_and_save(options: Options, session: Session) {
+fn edit_and_finish(options: Options, session: Session) {
   text = editor.run(session.text(), session.start_text())
   draft = drafts.save(text, session.start_text())
-  save_edit(options, session, text) catch e {
+  finish(options, session, text) catch e {
     fail Failure.not_saved("{e.explained()}. {drafts.keep(draft, text)}")
   }
 
@@ -195,115 +184,7 @@ fn edit_and_save(options: Options, session: Session) {
   }
 }
 
-fn save_edit(options: Options, session: Session, text: Str) {
-  Session { opened, today, origin } = session
-  mine = parse_edit(text)
-  edited = match origin {
-    :fresh(_) => mine
-    :resumed(earlier) => carry_changes(earlier.start, mine, today, options.choices())
-  }
-
-  refuse_typed_marker(today, edited)
-  derived = overlay.derive(opened.base, edited)
-  derived_text = text_for(derived, opened)
-  dropped = summary.describe_dropped(opened.base, opened.overlay, derived)
-  if not reproduction.passes(opened.base, derived, derived_text, edited) {
-    fail Refusal { reason: "the derived overlay doesn't read back as the edited tree" }
-  }
-
-  proof overlay.equal_to_derived_is_smallest(opened.base, overlay_file.parse(derived_text), edited)
-
-  io.write_stdout(summary.describe_edit(today, edited) + dropped) catch e {
-    fail Refusal { reason: "can't show the summary: {e.unquoted()}" }
-  }
-
-  refuse_if_files_changed(options, opened)
-  if options.dry_run {
-    print_overlay(derived_text)
-    io.print_error("Would write {options.overlay.text()}.")
-    return
-  }
-
-  opened.overlay_snapshot.replace_if_unchanged(
-    options.overlay.path(),
-    derived_text,
-    new_overlay_mode,
-  ) catch e {
-    fail Refusal { reason: "can't write the overlay: {e.unquoted()}" }
-  }
-
-  io.print_error("Wrote {options.overlay.text()}.")
-}
-
-fn print_overlay(text: Str) {
-  claim if succeeds {
-    io.printed() == if text.ends_with("\n") { text.bytes } else { text.bytes + ['\n'] }
-  }
-
-  // A signal that came while the files were being read has to make the print fail, as it would the
-  // write.
-  stopping.notice_pending_signal()
-
-  ending = if text.ends_with("\n") { "" } else { "\n" }
-  io.write_stdout(text + ending) catch e {
-    fail Refusal { reason: "can't show the overlay: {e.unquoted()}" }
-  }
-}
-
-fn parse_edit(text: Str) -> Tree {
-  if text.contains(tree.replacement_character) {
-    fail Refusal {
-      reason: `the edited tree wasn't saved as UTF-8 (if you mean U+FFFD, write \ufffd)`,
-    }
-  }
-
-  tree.parse(text) catch e { fail Refusal { reason: "the edited tree {e.message}" } }
-}
-
-fn carry_changes(start: Tree, mine: Tree, today: Tree, choices: carry.Choices) -> Tree {
-  carry.changes(start, mine, today, choices) catch unsettled {
-    io.write_stdout(summary.describe_clashes(unsettled.clashes)) catch e {
-      fail Refusal { reason: "can't show the clashes: {e.unquoted()}" }
-    }
-
-    fail Refusal {
-      reason: "your changes clash with others made since your edit began. "
-        + "Settle each clash with --mine PATH or --theirs PATH",
-    }
-  }
-}
-
-// In a tree, the marker would be an ordinary object, and not the removal that the user meant.
-fn refuse_typed_marker(today: Tree, edited: Tree) {
-  if overlay_file.first_new_marker(today, edited) is some(path) {
-    fail Refusal {
-      reason: `the edited tree has {"$remove": true} at `
-        + "{path}, but that only removes a key in an overlay, so delete the key instead",
-    }
-  }
-}
-
-// A file that's already right keeps its own layout. It's still written, because the run that last
-// wrote it may have failed before it reached the disk.
-fn text_for(derived: Overlay, opened: Layers) -> Text uses nothing {
-  if derived == opened.overlay and opened.overlay_snapshot.bytes is some(bytes) {
-    return bytes.utf8() else panic("the overlay was parsed from these bytes")
-  }
-
-  overlay_file.render(derived)
-}
-
-// An editor may stay open for hours, and the edit only makes sense beside the files that it showed.
-fn refuse_if_files_changed(options: Options, opened: Layers) {
-  now = layers.read(options.base, options.lower, options.overlay) catch e {
-    fail Refusal { reason: "a file can no longer be read: {e.message}" }
-  }
-
-  if now.base != opened.base {
-    fail Refusal { reason: "the base changed while you were editing" }
-  }
-
-  if now.overlay_snapshot.bytes != opened.overlay_snapshot.bytes {
-    fail Refusal { reason: "{options.overlay.text()} changed while you were editing" }
-  }
+fn finish(options: Options, session: Session, text: Str) fails Refusal {
+  proposal = proposals.for_edit(session, text, options.choices())
+  delivery.deliver(options, session.opened, proposal)
 }

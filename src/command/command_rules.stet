@@ -35,7 +35,7 @@ spec fn comes_from(options: Options, text: Str, edited: Tree) -> Bool {
 spec fn is_overlay_for_edit(options: Options, bytes: [u8]) -> Bool {
   any reproduction.passes(base, _, overlay_text, edited) returned true {
     bytes == overlay_text.bytes
-      and text_for returned overlay_text
+      and proposals.text_for returned overlay_text
       and is_edited_tree(options, edited)
       and overlay_file.parse(overlay_text) returns written
       and overlay.is_smallest_for(base, written, edited)

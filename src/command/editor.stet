@@ -2,8 +2,8 @@
 import exec
 import terminal { NoTerminal }
 import user
-import ./command { Failure }
 import ./drafts
+import ./failures { Failure }
 
 // Returns the text that the user saved. If the editor fails, its draft gets this start.
 internal fn run(text: Str, start: Str) -> Text {
