@@ -1,46 +1,27 @@
 // These tests run the real main on a simulated machine.
 import json
-import tasks
 import unix
 import server/scenarios {
   CommandResult, HostProcess, read_file, run_command, set_disk_fault, start_command,
   check_all_or_nothing, wait, write_file,
 }
 import ./model { Entries, Puts }
+import ./scenes/fake_editor as editor
 
 const base = `{"db": {"host": "a", "port": 1}, "debug": true}`
 const site = `{"db": {"host": "site"}}`
 const edit_machine = "base.json site.json -o machine.json"
-
-// Stands in for the editor. It notes what it was shown, saves what the test said to type, and stays
-// open for ten seconds.
-fn fake_editor(_name: Str) -> u8 {
-  play_editor() catch e { io.report(1, "editor: {e}") }  // A simulated disk fault can hit it too.
-}
-
-fn play_editor() -> u8 {
-  file = Env.get("APP_FILE") else panic("std/user passes the file to sh in this variable")
-  io.save("/tmp/editor/shown", io.read("{file}"))
-  if io.exists("/tmp/editor/draws") { io.write_stdout("[screen]") }
-  if io.exists("/tmp/editor/typed") { io.save("{file}", io.read("/tmp/editor/typed")) }
-  if io.exists("/tmp/editor/unsaved") { io.save("{file}.swp", io.read("/tmp/editor/unsaved")) }
-  _ = tasks.sleep(10s)
-  if io.exists("/tmp/editor/removes") { io.remove("{file}") }
-  if io.exists("/tmp/editor/fails") { 3 } else { 0 }
-}
 
 fn with_tool(scene: fn()) {
   scenarios.run(
     main,
     autostart: false,
     settings: ["EDITOR=fake"],
-    files: [("base.json", base), ("site.json", site), ("/tmp/editor/shown", "")],
-    other_programs: fake_editor,
+    files: [("base.json", base), ("site.json", site), (editor.shown_file, "")],
+    other_programs: editor.run,
     scene,
   )
 }
-
-fn will_type(text: [u8]) { write_file("/tmp/editor/typed", text) }
 
 // Returns the file's JSON with no spaces.
 fn json_in(path: Str) -> Text? {
@@ -49,13 +30,13 @@ fn json_in(path: Str) -> Text? {
 
 test "the merged tree is opened, and the edit becomes the top overlay" with scenarios {
   with_tool(() => {
-    will_type(`{"db": {"host": "site", "port": 2}, "tags": ["b", "a"]}`)
+    editor.will_type(`{"db": {"host": "site", "port": 2}, "tags": ["b", "a"]}`)
     expect run_command(edit_machine) == CommandResult {
       stdout: "~ db.port: 1 -> 2\n- debug: true\n+ tags: [\"b\",\"a\"]\n",
       stderr: "Wrote machine.json.\n",
     }
 
-    expect json_in("/tmp/editor/shown") == `{"db":{"host":"site","port":1},"debug":true}`
+    expect json_in(editor.shown_file) == `{"db":{"host":"site","port":1},"debug":true}`
     expect json_in("machine.json") == `{"db":{"port":2},"debug":{"$remove":true},"tags":["b","a"]}`
     expect read_file("base.json") == base
     expect read_file("site.json") == site
@@ -66,9 +47,9 @@ test "overlays apply in the order given" with scenarios {
   with_tool(() => {
     write_file("no-db.json", `{"db": {"$remove": true}}`)
     expect run_command("base.json site.json no-db.json -o machine.json").exit_code == 0
-    expect json_in("/tmp/editor/shown") == `{"debug":true}`
+    expect json_in(editor.shown_file) == `{"debug":true}`
     expect run_command("base.json no-db.json site.json -o machine.json").exit_code == 0
-    expect json_in("/tmp/editor/shown") == `{"db":{"host":"site"},"debug":true}`
+    expect json_in(editor.shown_file) == `{"db":{"host":"site"},"debug":true}`
   })
 }
 
@@ -92,10 +73,10 @@ test "an overlay that's already right keeps its layout" with scenarios {
 test "earlier edits stay, unless they're undone or had no effect" with scenarios {
   with_tool(() => {
     write_file("machine.json", `{"db": {"host": "site", "port": 2}, "debug": {"$remove": true}}`)
-    will_type(`{"db": {"host": "site", "port": 2}, "debug": true}`)
+    editor.will_type(`{"db": {"host": "site", "port": 2}, "debug": true}`)
     expect run_command(edit_machine).stdout
       == "+ debug: true\nDropping 1 overlay entry that had no effect.\n  db.host\n"
-    expect json_in("/tmp/editor/shown") == `{"db":{"host":"site","port":2}}`
+    expect json_in(editor.shown_file) == `{"db":{"host":"site","port":2}}`
     expect json_in("machine.json") == `{"db":{"port":2}}`
   })
 }
@@ -111,7 +92,7 @@ fn draft_after(
   result: CommandResult,
   reason: Str,
   exit_code: Int = 1,
-  start: Str = "/tmp/editor/shown",
+  start: Str = editor.shown_file,
 ) -> Text? {
   path = draft_path(result)
   expect result.stderr
@@ -141,7 +122,7 @@ test "an edit that doesn't parse is kept, and nothing is written" with scenarios
   )
 
   with_tool(() => {
-    will_type(typed)
+    editor.will_type(typed)
     expect draft_after(run_command(edit_machine), "the edited tree {problem}") == typed
     expect read_file("machine.json") is none
   })
@@ -149,7 +130,7 @@ test "an edit that doesn't parse is kept, and nothing is written" with scenarios
 
 test "an edit that was saved as Latin-1 is refused" with scenarios {
   with_tool(() => {
-    will_type(concat([`{"a": "caf`, [0xe9], `"}`]))
+    editor.will_type(concat([`{"a": "caf`, [0xe9], `"}`]))
     reason = `the edited tree wasn't saved as UTF-8 (if you mean U+FFFD, write \ufffd)`
     expect draft_after(run_command(edit_machine), reason) == "\{\"a\": \"caf\u{fffd}\"}"
     expect read_file("machine.json") is none
@@ -165,9 +146,9 @@ test "a U+FFFD that's already in the base isn't taken for that" with scenarios {
 
 test "a second draft doesn't replace the first" with scenarios {
   with_tool(() => {
-    will_type("1")
+    editor.will_type("1")
     first = run_command(edit_machine)
-    will_type("2")
+    editor.will_type("2")
     second = run_command(edit_machine)
     reason = "the edited tree must be an object at the top level"
     expect draft_after(first, reason) == "1"
@@ -177,11 +158,11 @@ test "a second draft doesn't replace the first" with scenarios {
 
 test "if the editor fails, the draft is kept, whether or not it was changed" with scenarios {
   with_tool(() => {
-    write_file("/tmp/editor/fails", "")
+    editor.will_fail()
     reason = "the editor exited with code 3"
-    expect draft_after(run_command(edit_machine), reason) == read_file("/tmp/editor/shown")
+    expect draft_after(run_command(edit_machine), reason) == editor.shown()
 
-    will_type(`{"a": 1}`)
+    editor.will_type(`{"a": 1}`)
     expect draft_after(run_command(edit_machine), reason) == `{"a": 1}`
     expect read_file("machine.json") is none
   })
@@ -191,11 +172,11 @@ test "a signal stops the editor, and the draft is kept, changed or not" with sce
   signal = each(unix.SignalKind.term, :hup)
   is_changed = each(true, false)
   with_tool(() => {
-    if is_changed { will_type(`{"a": 1}`) }
+    if is_changed { editor.will_type(`{"a": 1}`) }
     process = start_editing(edit_machine)
     process.signal(signal)
     expect draft_after(finish(process), "the editor was stopped", signal.exit_code())
-      == if is_changed { `{"a": 1}` } else { read_file("/tmp/editor/shown") }
+      == if is_changed { `{"a": 1}` } else { editor.shown() }
     expect read_file("machine.json") is none
   })
 }
@@ -210,11 +191,11 @@ fn without_left_files(result: CommandResult) -> (Text, CommandResult) {
 
 test "if a signal stops the editor, it says where the unsaved typing is" with scenarios {
   with_tool(() => {
-    write_file("/tmp/editor/unsaved", "typing")
+    editor.will_leave_unsaved("typing")
     process = start_editing(edit_machine)
     process.signal(:term)
     (folder, rest) = without_left_files(finish(process))
-    expect draft_after(rest, "the editor was stopped", 143) == read_file("/tmp/editor/shown")
+    expect draft_after(rest, "the editor was stopped", 143) == editor.shown()
     expect all_files().filter(path => path.starts_with("{folder}/")).map(path => read_file(path))
       == ["typing"]
   })
@@ -230,10 +211,10 @@ test "however the editor fails, each file that's left is named, or its folder is
   has_unsaved = each(true, false)
   with_tool(() => {
     write_draft(`{}`)
-    if has_saved { will_type(`{"a": 1}`) }
-    if has_unsaved { write_file("/tmp/editor/unsaved", "typing") }
-    if ending is :exits_with_3 | :does_both { write_file("/tmp/editor/fails", "") }
-    if ending is :removes_its_file | :does_both { write_file("/tmp/editor/removes", "") }
+    if has_saved { editor.will_type(`{"a": 1}`) }
+    if has_unsaved { editor.will_leave_unsaved("typing") }
+    if ending is :exits_with_3 | :does_both { editor.will_fail() }
+    if ending is :removes_its_file | :does_both { editor.will_remove_its_file() }
     old_files = all_files()
     process = start_editing(command)
     if ending is :stopped(signal) { process.signal(signal) }
@@ -264,7 +245,7 @@ fn interrupt_saving(
   command: Str = edit_machine,
 ) -> CommandResult {
   write_file("machine.json", `{}`)
-  will_type(`{"a": 1}`)
+  editor.will_type(`{"a": 1}`)
   process = start_editing(command)
   set_disk_fault(:slow(1s))
   wait(5s + delay)
@@ -295,7 +276,7 @@ test "after it's replaced, they don't stop the command from saying so" with scen
 
 test "if the overlay can't be written, the draft is kept" with scenarios {
   with_tool(() => {
-    will_type(`{"a": 1}`)
+    editor.will_type(`{"a": 1}`)
     expect draft_after(
       run_command("base.json -o nowhere/machine.json"),
       "can't write the overlay: nowhere/machine.json: no such file or folder",
@@ -305,7 +286,7 @@ test "if the overlay can't be written, the draft is kept" with scenarios {
 
 test "if the summary can't be shown, the draft is kept, and nothing is written" with scenarios {
   with_tool(() => {
-    will_type(`{"a": 1}`)
+    editor.will_type(`{"a": 1}`)
     process = start_editing(edit_machine)
     process.close_output()
     expect draft_after(finish(process), "can't show the summary: standard output: it's closed")
@@ -316,7 +297,7 @@ test "if the summary can't be shown, the draft is kept, and nothing is written" 
 
 test "a draft that can't be saved is printed" with scenarios {
   with_tool(() => {
-    will_type(`{"a": 1}`)
+    editor.will_type(`{"a": 1}`)
     process = start_editing(edit_machine)
     set_disk_fault(:full)
     result = finish(process)
@@ -332,7 +313,7 @@ test "a draft that can't be saved is printed" with scenarios {
 fn save_on_failing_disk(good_syncs: Int) -> CommandResult {
   write_file("empty.json", `{}`)
   write_file("machine.json", `{}`)
-  will_type(`{"a": 1}`)
+  editor.will_type(`{"a": 1}`)
   process = start_editing("empty.json -o machine.json")
   set_disk_fault(:error_after(good_syncs))
   finish(process)
@@ -378,7 +359,7 @@ test "a file that changes during the edit is left as it is, and the draft is kep
 
   with_tool(() => {
     write_file("machine.json", `{}`)
-    will_type(`{"a": 1}`)
+    editor.will_type(`{"a": 1}`)
     process = start_editing(edit_machine)
     write_file(file, contents)
     expect draft_after(finish(process), reason) == `{"a": 1}`
@@ -389,9 +370,9 @@ test "a file that changes during the edit is left as it is, and the draft is kep
 test "of two edits at once, the first to end is written, and the other is kept" with scenarios {
   with_tool(() => {
     write_file("empty.json", `{}`)
-    will_type(`{"a": 1}`)
+    editor.will_type(`{"a": 1}`)
     first = start_editing("empty.json -o machine.json")
-    will_type(`{"a": 2}`)
+    editor.will_type(`{"a": 2}`)
     second = start_editing("empty.json -o machine.json")
     expect finish(first).exit_code == 0
     expect draft_after(finish(second), "machine.json changed while you were editing") == `{"a": 2}`
@@ -402,9 +383,9 @@ test "of two edits at once, the first to end is written, and the other is kept" 
 test "an edit that ends while another is being written doesn't overwrite it" with scenarios {
   with_tool(() => {
     write_file("empty.json", `{}`)
-    will_type(`{"a": 1}`)
+    editor.will_type(`{"a": 1}`)
     first = start_editing("empty.json -o machine.json")
-    will_type(`{"a": 2}`)
+    editor.will_type(`{"a": 2}`)
     second = start_command("empty.json -o machine.json")
     wait(1s)
     set_disk_fault(:slow(8s))
@@ -421,10 +402,10 @@ test "whatever fails, the overlay is the old one or the new one" with scenarios 
   set_time_limit(120s)
   with_tool(() => {
     write_file("machine.json", `{"debug": false}`)
-    will_type(`{"a": 1}`)
+    editor.will_type(`{"a": 1}`)
 
     // The fake editor writes this file, and the command does not.
-    check_all_or_nothing(edit_machine, ignored_files: ["/tmp/editor/shown"])
+    check_all_or_nothing(edit_machine, ignored_files: [editor.shown_file])
   })
 }
 
@@ -443,7 +424,7 @@ test "a file that can't be used is reported before the editor opens" with scenar
 
     write_file("site.json", [0xff])
     expect run_command(edit_machine) == not_started("site.json: it isn't UTF-8 text")
-    expect read_file("/tmp/editor/shown") == ""
+    expect editor.shown() == ""
   })
 }
 
@@ -459,7 +440,7 @@ test "a second --overlay is refused, and doesn't push the first out of the stack
   with_tool(() => {
     expect run_command("base.json -o site.json --overlay machine.json")
       == not_started("--overlay was given twice (see --help)")
-    expect read_file("/tmp/editor/shown") == ""
+    expect editor.shown() == ""
   })
 }
 
@@ -484,17 +465,17 @@ fn write_draft(text: [u8]) {
 test "a draft with a typo is mended and resumed, and others' changes stay" with scenarios {
   with_tool(() => {
     typo = `{"db": {"host": "site", "port": 2}, "debug": true,}`
-    will_type(typo)
+    editor.will_type(typo)
     draft = draft_path(run_command(edit_machine))
     start = read_file("{draft}.start")
 
     write_file("site.json", `{"db": {"host": "moved"}}`)
     write_file("machine.json", `{"debug": {"$remove": true}}`)
-    will_type(typo.replace(",}", "}"))
+    editor.will_type(typo.replace(",}", "}"))
     expect run_command("{edit_machine} --resume {draft}")
       == CommandResult { stdout: "~ db.port: 1 -> 2\n", stderr: "Wrote machine.json.\n" }
 
-    expect read_file("/tmp/editor/shown") == typo
+    expect editor.shown() == typo
     expect json_in("machine.json") == `{"db":{"port":2},"debug":{"$remove":true}}`
     expect read_file(draft) == typo and read_file("{draft}.start") == start
   })
@@ -520,7 +501,7 @@ test "a clash is listed, and what was saved is kept as a new draft" with scenari
     write_draft("")
     write_file("machine.json", `{"db": {"port": 3}, "theirs": 1}`)
     typed = `{"db": {"host": "site", "port": 2}}`
-    will_type(typed)
+    editor.will_type(typed)
     result = run_command(resume_machine)
     expect result.stdout == "! db.port: was 1, mine 2, theirs 3\n"
     expect draft_after(result, clash_reason, start: "d.json.start") == typed
@@ -535,8 +516,8 @@ test "however a resumed edit is stopped, its new draft has the old start" with s
   with_tool(() => {
     write_draft(`{"a": 1}`)
     write_file("machine.json", `{"theirs": 1}`)
-    if is_changed { will_type(`{"a": 2}`) }
-    if not is_signaled { write_file("/tmp/editor/fails", "") }
+    if is_changed { editor.will_type(`{"a": 2}`) }
+    if not is_signaled { editor.will_fail() }
     process = start_editing(resume_machine)
     if is_signaled { process.signal(:term) }
     result = finish(process)
@@ -556,10 +537,10 @@ test "of two resumed edits at once, the second is kept, and can then join the fi
     with scenarios {
   with_tool(() => {
     write_draft("")
-    will_type(`{"db": {"host": "site", "port": 1}}`)
+    editor.will_type(`{"db": {"host": "site", "port": 1}}`)
     first = start_editing(resume_machine)
     mine = `{"db": {"host": "site", "port": 2}, "debug": true}`
-    will_type(mine)
+    editor.will_type(mine)
     second = start_editing(resume_machine)
     expect finish(first).exit_code == 0
     result = finish(second)
@@ -574,9 +555,9 @@ test "of two resumed edits at once, the second is kept, and can then join the fi
 test "a draft that isn't UTF-8 still opens" with scenarios {
   with_tool(() => {
     write_draft(concat([`{"a": "caf`, [0xe9], `"}`]))
-    will_type(`{"a": "café"}`)
+    editor.will_type(`{"a": "café"}`)
     expect run_command(resume_machine).exit_code == 0
-    expect read_file("/tmp/editor/shown") == "\{\"a\": \"caf\u{fffd}\"}"
+    expect editor.shown() == "\{\"a\": \"caf\u{fffd}\"}"
   })
 }
 
@@ -599,7 +580,7 @@ test "a draft or a start that can't be used is named before the editor opens" wi
 
     expect run_command("{resume_machine} --resume d.json")
       == not_started("--resume was given twice (see --help)")
-    expect read_file("/tmp/editor/shown") == ""
+    expect editor.shown() == ""
   })
 }
 
@@ -717,7 +698,7 @@ fn marker_reason(path: Str) -> Text {
 test "a removal marker that's typed in the editor is refused, and the edit is kept" with scenarios {
   with_tool(() => {
     typed = `{"db": {"host": "site", "port": 1}, "debug": {"$remove": true}}`
-    will_type(typed)
+    editor.will_type(typed)
     result = run_command(edit_machine)
     expect read_file("machine.json") is none and result.stdout == ""
     expect draft_after(result, marker_reason("debug")) == typed
@@ -839,7 +820,7 @@ test "the options for resuming need --resume" with scenarios {
   with_tool(() => {
     expect run_command("{edit_machine} {option}")
       == not_started("--no-edit, --mine and --theirs need --resume (see --help)")
-    expect read_file("/tmp/editor/shown") == ""
+    expect editor.shown() == ""
   })
 }
 
@@ -848,7 +829,7 @@ test "a path can't be given to both sides, even if it's no clash" with scenarios
     write_draft(`{}`)
     expect run_command("{resume_machine} --mine a --mine b --theirs b")
       == not_started("a path can't be given to both --mine and --theirs (see --help)")
-    expect read_file("/tmp/editor/shown") == ""
+    expect editor.shown() == ""
   })
 }
 
@@ -970,7 +951,7 @@ test "no option takes an argument that begins with a dash as its value" with sce
     result = run_command("base.json {others} {option} {next}")
     expect result.exit_code == 2 and result.stdout == ""
     expect result.stderr.starts_with("edit-tree: {name}")
-    expect read_file("/tmp/editor/shown") == "" and all_files() == files
+    expect editor.shown() == "" and all_files() == files
   })
 }
 
@@ -1032,7 +1013,7 @@ test "a dry run keeps what was typed, and resuming that writes what was printed"
   with_tool(() => {
     write_draft(`{}`)
     typed = `{"db": {"host": "site", "port": 1}, "debug": false}`
-    will_type(typed)
+    editor.will_type(typed)
     result = run_command("{command} --dry-run")
     draft = draft_of_dry_run(result)
     overlay = "\{\n  \"debug\": false\n}\n"
@@ -1068,8 +1049,8 @@ test "the editor draws on the terminal if there's one, and not in the command's 
   has_terminal = each(true, false)
   with_tool(() => {
     write_draft(`{"db": {"host": "site", "port": 1}, "debug": true}`)
-    write_file("/tmp/editor/draws", "")
-    if fails_to_edit { write_file("/tmp/editor/fails", "") }
+    editor.will_draw()
+    if fails_to_edit { editor.will_fail() }
     process =
       start_command("{command} {option}", has_piped_output: true, has_terminal: has_terminal)
     result = finish(process)
@@ -1085,7 +1066,7 @@ test "the editor draws on the terminal if there's one, and not in the command's 
 test "a dry run prints a draft that can't be saved" with scenarios {
   with_tool(() => {
     write_file("empty.json", `{}`)
-    will_type(`{"a": 1}`)
+    editor.will_type(`{"a": 1}`)
     process = start_editing("empty.json -o machine.json --dry-run")
     set_disk_fault(:full)
     result = finish(process)
@@ -1105,7 +1086,7 @@ test "a file that changes during a dry run stops it, and no overlay is printed" 
 
   with_tool(() => {
     typed = `{"db": {"host": "site", "port": 1}}`
-    will_type(typed)
+    editor.will_type(typed)
     process = start_editing("{edit_machine} --dry-run")
     write_file(file, contents)
     result = finish(process)
@@ -1116,9 +1097,9 @@ test "a file that changes during a dry run stops it, and no overlay is printed" 
 test "a dry run doesn't get in the way of a real run at the same time" with scenarios {
   with_tool(() => {
     write_file("empty.json", `{}`)
-    will_type(`{"a": 1}`)
+    editor.will_type(`{"a": 1}`)
     first = start_editing("empty.json -o machine.json --dry-run")
-    will_type(`{"a": 2}`)
+    editor.will_type(`{"a": 2}`)
     second = start_editing("empty.json -o machine.json")
     expect read_file(draft_of_dry_run(finish(first))) == `{"a": 1}`
     expect finish(second).exit_code == 0 and json_in("machine.json") == `{"a":2}`
@@ -1204,7 +1185,7 @@ test "for any files and any edit, it shows, prints and writes what the model doe
       :type_markers(paths) => model.with_markers(shown, paths)
     }
 
-    if action is not :nothing { will_type(model.tree_json(edited)) }
+    if action is not :nothing { editor.will_type(model.tree_json(edited)) }
     old_overlay = read_file("machine.json")
     result = run_after_dry_run("{names.join(" ")} -o machine.json")
     if model.typed_marker(shown, edited) is some(path) {
@@ -1219,7 +1200,7 @@ test "for any files and any edit, it shows, prints and writes what the model doe
     }
 
     expected = model.smallest_overlay(below, edited)
-    expect json_in("/tmp/editor/shown") == model.tree_json(shown)
+    expect json_in(editor.shown_file) == model.tree_json(shown)
     expect json_in("machine.json") == model.overlay_json(expected)
     expect names.map(name => read_file(name)) == inputs
     if existing is not :missing and expected == previous {
@@ -1252,7 +1233,7 @@ test "every entry that leaves the overlay is named, unless the edit changed its 
     shown = model.merged(below, previous)
     edited = model.merged(shown, model.overlay_from(my_puts))
     write_file("machine.json", model.overlay_json(previous))
-    will_type(model.tree_json(edited))
+    editor.will_type(model.tree_json(edited))
     printed = run_command("base.json -o machine.json").stdout
     if model.typed_marker(shown, edited) is not none {
       expect json_in("machine.json") == model.overlay_json(previous)
@@ -1378,10 +1359,10 @@ test "if the files still give the start, resuming does just what saving would ha
     for name in ["saved.json", "resumed.json"] { write_file(name, model.overlay_json(previous)) }
     shown = model.merged(below, previous)
     edited = model.merged(shown, model.overlay_from(my_puts))
-    will_type(model.tree_json(edited))
+    editor.will_type(model.tree_json(edited))
     saved = run_command("base.json -o saved.json")
 
-    write_file("/tmp/editor/fails", "")
+    editor.will_fail()
     draft = draft_path(run_command("base.json -o resumed.json"))
     resumed = run_command("base.json -o resumed.json --resume {draft} --no-edit")
     exit_code = if model.typed_marker(shown, edited) is none { 0 } else { 1 }
