@@ -8,16 +8,17 @@ import server/scenarios {
 import ./model { Entries, Puts }
 import ./scenes/fake_editor as editor
 
-const base = `{"db": {"host": "a", "port": 1}, "debug": true}`
-const site = `{"db": {"host": "site"}}`
+const usual_base = `{"db": {"host": "a", "port": 1}, "debug": true}`
+const usual_site = `{"db": {"host": "site"}}`
 const edit_machine = "base.json site.json -o machine.json"
 
-fn with_tool(scene: fn()) {
+// Runs the scene on a machine with the fake editor, whose files are base.json and site.json.
+fn with_editor(scene: fn()) {
   scenarios.run(
     main,
     autostart: false,
     settings: ["EDITOR=fake"],
-    files: [("base.json", base), ("site.json", site), (editor.shown_file, "")],
+    files: [("base.json", usual_base), ("site.json", usual_site), (editor.shown_file, "")],
     other_programs: editor.run,
     scene,
   )
@@ -29,7 +30,7 @@ fn json_in(path: Str) -> Text? {
 }
 
 test "the merged tree is opened, and the edit becomes the top overlay" with scenarios {
-  with_tool(() => {
+  with_editor(() => {
     editor.will_type(`{"db": {"host": "site", "port": 2}, "tags": ["b", "a"]}`)
     expect run_command(edit_machine) == CommandResult {
       stdout: "~ db.port: 1 -> 2\n- debug: true\n+ tags: [\"b\",\"a\"]\n",
@@ -38,13 +39,13 @@ test "the merged tree is opened, and the edit becomes the top overlay" with scen
 
     expect json_in(editor.shown_file) == `{"db":{"host":"site","port":1},"debug":true}`
     expect json_in("machine.json") == `{"db":{"port":2},"debug":{"$remove":true},"tags":["b","a"]}`
-    expect read_file("base.json") == base
-    expect read_file("site.json") == site
+    expect read_file("base.json") == usual_base
+    expect read_file("site.json") == usual_site
   })
 }
 
 test "overlays apply in the order given" with scenarios {
-  with_tool(() => {
+  with_editor(() => {
     write_file("no-db.json", `{"db": {"$remove": true}}`)
     expect run_command("base.json site.json no-db.json -o machine.json").exit_code == 0
     expect json_in(editor.shown_file) == `{"debug":true}`
@@ -54,7 +55,7 @@ test "overlays apply in the order given" with scenarios {
 }
 
 test "an unchanged tree gives an empty overlay" with scenarios {
-  with_tool(() => {
+  with_editor(() => {
     expect run_command(edit_machine)
       == CommandResult { stdout: "No changes.\n", stderr: "Wrote machine.json.\n" }
     expect read_file("machine.json") == "\{}\n"
@@ -62,7 +63,7 @@ test "an unchanged tree gives an empty overlay" with scenarios {
 }
 
 test "an overlay that's already right keeps its layout" with scenarios {
-  with_tool(() => {
+  with_editor(() => {
     write_file("machine.json", `{ "z": 1, "debug": false }`)
     expect run_command(edit_machine)
       == CommandResult { stdout: "No changes.\n", stderr: "Wrote machine.json.\n" }
@@ -71,7 +72,7 @@ test "an overlay that's already right keeps its layout" with scenarios {
 }
 
 test "earlier edits stay, unless they're undone or had no effect" with scenarios {
-  with_tool(() => {
+  with_editor(() => {
     write_file("machine.json", `{"db": {"host": "site", "port": 2}, "debug": {"$remove": true}}`)
     editor.will_type(`{"db": {"host": "site", "port": 2}, "debug": true}`)
     expect run_command(edit_machine).stdout
@@ -121,7 +122,7 @@ test "an edit that doesn't parse is kept, and nothing is written" with scenarios
     ("", "must be JSON, but is empty"),
   )
 
-  with_tool(() => {
+  with_editor(() => {
     editor.will_type(typed)
     expect draft_after(run_command(edit_machine), "the edited tree {problem}") == typed
     expect read_file("machine.json") is none
@@ -129,7 +130,7 @@ test "an edit that doesn't parse is kept, and nothing is written" with scenarios
 }
 
 test "an edit that was saved as Latin-1 is refused" with scenarios {
-  with_tool(() => {
+  with_editor(() => {
     editor.will_type(concat([`{"a": "caf`, [0xe9], `"}`]))
     reason = `the edited tree wasn't saved as UTF-8 (if you mean U+FFFD, write \ufffd)`
     expect draft_after(run_command(edit_machine), reason) == "\{\"a\": \"caf\u{fffd}\"}"
@@ -138,14 +139,14 @@ test "an edit that was saved as Latin-1 is refused" with scenarios {
 }
 
 test "a U+FFFD that's already in the base isn't taken for that" with scenarios {
-  with_tool(() => {
+  with_editor(() => {
     write_file("base.json", "\{\"a\": \"\u{fffd}\"}")
     expect run_command(edit_machine).stdout == "No changes.\n"
   })
 }
 
 test "a second draft doesn't replace the first" with scenarios {
-  with_tool(() => {
+  with_editor(() => {
     editor.will_type("1")
     first = run_command(edit_machine)
     editor.will_type("2")
@@ -157,7 +158,7 @@ test "a second draft doesn't replace the first" with scenarios {
 }
 
 test "if the editor fails, the draft is kept, whether or not it was changed" with scenarios {
-  with_tool(() => {
+  with_editor(() => {
     editor.will_fail()
     reason = "the editor exited with code 3"
     expect draft_after(run_command(edit_machine), reason) == editor.shown()
@@ -171,7 +172,7 @@ test "if the editor fails, the draft is kept, whether or not it was changed" wit
 test "a signal stops the editor, and the draft is kept, changed or not" with scenarios {
   signal = each(unix.SignalKind.term, :hup)
   is_changed = each(true, false)
-  with_tool(() => {
+  with_editor(() => {
     if is_changed { editor.will_type(`{"a": 1}`) }
     process = start_editing(edit_machine)
     process.signal(signal)
@@ -190,7 +191,7 @@ fn without_left_files(result: CommandResult) -> (Text, CommandResult) {
 }
 
 test "if a signal stops the editor, it says where the unsaved typing is" with scenarios {
-  with_tool(() => {
+  with_editor(() => {
     editor.will_leave_unsaved("typing")
     process = start_editing(edit_machine)
     process.signal(:term)
@@ -209,7 +210,7 @@ test "however the editor fails, each file that's left is named, or its folder is
     each(EditorEnding.exits_with_3, :removes_its_file, :does_both, :stopped(:term), :stopped(:hup))
   has_saved = each(true, false)
   has_unsaved = each(true, false)
-  with_tool(() => {
+  with_editor(() => {
     write_draft(`{}`)
     if has_saved { editor.will_type(`{"a": 1}`) }
     if has_unsaved { editor.will_leave_unsaved("typing") }
@@ -258,7 +259,7 @@ fn interrupt_saving(
 test "signals before the overlay is replaced leave it alone, and keep the draft" with scenarios {
   signal = each(unix.SignalKind.term, :hup, :int, :quit)
   delay = each(500ms, 1500ms, 2500ms, 3500ms, 4500ms)
-  with_tool(() => {
+  with_editor(() => {
     result = interrupt_saving(signal, delay)
     expect draft_after(result, "stopped by a signal", signal.exit_code()) == `{"a": 1}`
     expect read_file("machine.json") == `{}`
@@ -267,7 +268,7 @@ test "signals before the overlay is replaced leave it alone, and keep the draft"
 
 test "after it's replaced, they don't stop the command from saying so" with scenarios {
   signal = each(unix.SignalKind.term, :hup, :int, :quit)
-  with_tool(() => {
+  with_editor(() => {
     result = interrupt_saving(signal, 5500ms)
     expect result.exit_code == signal.exit_code() and result.stderr == "Wrote machine.json.\n"
     expect json_in("machine.json") == `{"a":1,"db":{"$remove":true},"debug":{"$remove":true}}`
@@ -275,7 +276,7 @@ test "after it's replaced, they don't stop the command from saying so" with scen
 }
 
 test "if the overlay can't be written, the draft is kept" with scenarios {
-  with_tool(() => {
+  with_editor(() => {
     editor.will_type(`{"a": 1}`)
     expect draft_after(
       run_command("base.json -o nowhere/machine.json"),
@@ -285,7 +286,7 @@ test "if the overlay can't be written, the draft is kept" with scenarios {
 }
 
 test "if the summary can't be shown, the draft is kept, and nothing is written" with scenarios {
-  with_tool(() => {
+  with_editor(() => {
     editor.will_type(`{"a": 1}`)
     process = start_editing(edit_machine)
     process.close_output()
@@ -296,7 +297,7 @@ test "if the summary can't be shown, the draft is kept, and nothing is written" 
 }
 
 test "a draft that can't be saved is printed" with scenarios {
-  with_tool(() => {
+  with_editor(() => {
     editor.will_type(`{"a": 1}`)
     process = start_editing(edit_machine)
     set_disk_fault(:full)
@@ -321,7 +322,7 @@ fn save_on_failing_disk(good_syncs: Int) -> CommandResult {
 
 test "a draft that may not have reached the disk is printed" with scenarios {
   good_syncs = each(0, 1)
-  with_tool(() => {
+  with_editor(() => {
     result = save_on_failing_disk(good_syncs)
     expect result.exit_code == 1
     expect result.stderr.starts_with("\{\"a\": 1}\nedit-tree: can't write the overlay")
@@ -331,7 +332,7 @@ test "a draft that may not have reached the disk is printed" with scenarios {
 
 test "a draft whose start may not have reached the disk is kept, with a warning" with scenarios {
   good_syncs = each(2, 3)
-  with_tool(() => {
+  with_editor(() => {
     result = save_on_failing_disk(good_syncs)
     expect result.exit_code == 1
     expect result.stderr.contains("--resume needs can't be saved: {draft_path(result)}.start: ")
@@ -342,7 +343,7 @@ test "a draft whose start may not have reached the disk is kept, with a warning"
 
 test "an overlay that may not have reached the disk isn't reported as written" with scenarios {
   (good_syncs, left) = each((4, `{}`), (5, `{"a":1}`))
-  with_tool(() => {
+  with_editor(() => {
     reason = "can't write the overlay: machine.json: the system reported an error"
     expect draft_after(save_on_failing_disk(good_syncs), reason) == `{"a": 1}`
     expect json_in("machine.json") == left
@@ -357,7 +358,7 @@ test "a file that changes during the edit is left as it is, and the draft is kep
     ("machine.json", `{"b": 2}`, "machine.json changed while you were editing"),
   )
 
-  with_tool(() => {
+  with_editor(() => {
     write_file("machine.json", `{}`)
     editor.will_type(`{"a": 1}`)
     process = start_editing(edit_machine)
@@ -368,7 +369,7 @@ test "a file that changes during the edit is left as it is, and the draft is kep
 }
 
 test "of two edits at once, the first to end is written, and the other is kept" with scenarios {
-  with_tool(() => {
+  with_editor(() => {
     write_file("empty.json", `{}`)
     editor.will_type(`{"a": 1}`)
     first = start_editing("empty.json -o machine.json")
@@ -381,7 +382,7 @@ test "of two edits at once, the first to end is written, and the other is kept" 
 }
 
 test "an edit that ends while another is being written doesn't overwrite it" with scenarios {
-  with_tool(() => {
+  with_editor(() => {
     write_file("empty.json", `{}`)
     editor.will_type(`{"a": 1}`)
     first = start_editing("empty.json -o machine.json")
@@ -400,7 +401,7 @@ test "an edit that ends while another is being written doesn't overwrite it" wit
 
 test "whatever fails, the overlay is the old one or the new one" with scenarios {
   set_time_limit(120s)
-  with_tool(() => {
+  with_editor(() => {
     write_file("machine.json", `{"debug": false}`)
     editor.will_type(`{"a": 1}`)
 
@@ -414,7 +415,7 @@ fn not_started(message: Str) -> CommandResult {
 }
 
 test "a file that can't be used is reported before the editor opens" with scenarios {
-  with_tool(() => {
+  with_editor(() => {
     expect run_command("base.json typo.json -o machine.json")
       == not_started("typo.json: no such file or folder")
 
@@ -430,14 +431,14 @@ test "a file that can't be used is reported before the editor opens" with scenar
 
 test "the overlay can't also be the base, or a lower overlay" with scenarios {
   target = each("./base.json", "site.json")
-  with_tool(() => {
+  with_editor(() => {
     expect run_command("base.json site.json -o {target}")
       == not_started("{target} can't be both the overlay and a file below it")
   })
 }
 
 test "a second --overlay is refused, and doesn't push the first out of the stack" with scenarios {
-  with_tool(() => {
+  with_editor(() => {
     expect run_command("base.json -o site.json --overlay machine.json")
       == not_started("--overlay was given twice (see --help)")
     expect editor.shown() == ""
@@ -445,7 +446,7 @@ test "a second --overlay is refused, and doesn't push the first out of the stack
 }
 
 test "with no editor set, it says how to choose one" with scenarios {
-  scenarios.run(main, autostart: false, files: [("base.json", base)], () => {
+  scenarios.run(main, autostart: false, files: [("base.json", usual_base)], () => {
     expect run_command("base.json -o machine.json")
       == not_started("set VISUAL or EDITOR to your editor")
   })
@@ -463,7 +464,7 @@ fn write_draft(text: [u8]) {
 }
 
 test "a draft with a typo is mended and resumed, and others' changes stay" with scenarios {
-  with_tool(() => {
+  with_editor(() => {
     typo = `{"db": {"host": "site", "port": 2}, "debug": true,}`
     editor.will_type(typo)
     draft = draft_path(run_command(edit_machine))
@@ -482,7 +483,7 @@ test "a draft with a typo is mended and resumed, and others' changes stay" with 
 }
 
 test "a draft of a resumed draft undoes nobody's changes either" with scenarios {
-  with_tool(() => {
+  with_editor(() => {
     write_draft(`{"db": {"host": "site", "port": 2}, "debug": true}`)
     write_file("machine.json", `{"first": 1}`)
     process = start_editing(resume_machine)
@@ -497,7 +498,7 @@ test "a draft of a resumed draft undoes nobody's changes either" with scenarios 
 }
 
 test "a clash is listed, and what was saved is kept as a new draft" with scenarios {
-  with_tool(() => {
+  with_editor(() => {
     write_draft("")
     write_file("machine.json", `{"db": {"port": 3}, "theirs": 1}`)
     typed = `{"db": {"host": "site", "port": 2}}`
@@ -513,7 +514,7 @@ test "a clash is listed, and what was saved is kept as a new draft" with scenari
 test "however a resumed edit is stopped, its new draft has the old start" with scenarios {
   is_changed = each(true, false)
   is_signaled = each(true, false)
-  with_tool(() => {
+  with_editor(() => {
     write_draft(`{"a": 1}`)
     write_file("machine.json", `{"theirs": 1}`)
     if is_changed { editor.will_type(`{"a": 2}`) }
@@ -535,7 +536,7 @@ test "however a resumed edit is stopped, its new draft has the old start" with s
 
 test "of two resumed edits at once, the second is kept, and can then join the first"
     with scenarios {
-  with_tool(() => {
+  with_editor(() => {
     write_draft("")
     editor.will_type(`{"db": {"host": "site", "port": 1}}`)
     first = start_editing(resume_machine)
@@ -553,7 +554,7 @@ test "of two resumed edits at once, the second is kept, and can then join the fi
 }
 
 test "a draft that isn't UTF-8 still opens" with scenarios {
-  with_tool(() => {
+  with_editor(() => {
     write_draft(concat([`{"a": "caf`, [0xe9], `"}`]))
     editor.will_type(`{"a": "café"}`)
     expect run_command(resume_machine).exit_code == 0
@@ -562,7 +563,7 @@ test "a draft that isn't UTF-8 still opens" with scenarios {
 }
 
 test "a draft or a start that can't be used is named before the editor opens" with scenarios {
-  with_tool(() => {
+  with_editor(() => {
     expect run_command(resume_machine) == not_started("d.json: no such file or folder")
     write_file("d.json", `{}`)
     expect run_command(resume_machine) == not_started("d.json.start: no such file or folder")
@@ -584,12 +585,13 @@ test "a draft or a start that can't be used is named before the editor opens" wi
   })
 }
 
-// There's no editor here.
-fn with_files(files: [(Str, [u8])], scene: fn()) {
+// Runs the scene on a machine with no editor, whose files are base.json, d.json and its start.
+fn with_draft(base: Str, start: Str, draft: Str, scene: fn()) {
+  files: [(Str, [u8])] = [("base.json", base), ("d.json.start", start), ("d.json", draft)]
   scenarios.run(main, autostart: false, files: files, scene)
 }
 
-const resume_as_is = "base.json -o m.json --resume d.json --no-edit"
+const resume_as_is = "base.json -o machine.json --resume d.json --no-edit"
 
 test "with --no-edit, the draft counts as saved, and resuming it again changes nothing"
     with scenarios {
@@ -598,12 +600,12 @@ test "with --no-edit, the draft counts as saved, and resuming it again changes n
   today = `{"allow": ["10.0.0.1"], "db": {"host": "localhost", "port": 5432}, `
     + `"tls": {"min": "1.3"}, "trace": false}`
   draft = start.replace("5432", "6432")
-  with_files([("base.json", today), ("d.json.start", start), ("d.json", draft)], () => {
+  with_draft(base: today, start, draft, () => {
     write_file("site.json", `{"db": {"host": "db.paris"}}`)
     for stdout in ["~ db.port: 5432 -> 6432\n", "No changes.\n"] {
-      expect run_command("base.json site.json -o m.json --resume d.json --no-edit")
-        == CommandResult { stdout, stderr: "Wrote m.json.\n" }
-      expect json_in("m.json") == `{"db":{"port":6432}}`
+      expect run_command("{resume_machine} --no-edit")
+        == CommandResult { stdout, stderr: "Wrote machine.json.\n" }
+      expect json_in("machine.json") == `{"db":{"port":6432}}`
       expect read_file("d.json") == draft and read_file("d.json.start") == start
     }
   })
@@ -612,30 +614,30 @@ test "with --no-edit, the draft counts as saved, and resuming it again changes n
 test "resuming a written draft makes its change again, if somebody has put that setting back"
     with scenarios {
   start = `{"port": 1}`
-  with_files([("base.json", start), ("d.json.start", start), ("d.json", `{"port": 2}`)], () => {
+  with_draft(base: start, start, draft: `{"port": 2}`, () => {
     expect run_command(resume_as_is).exit_code == 0
-    write_file("m.json", `{"theirs": 1}`)
+    write_file("machine.json", `{"theirs": 1}`)
     expect run_command(resume_as_is)
-      == CommandResult { stdout: "~ port: 1 -> 2\n", stderr: "Wrote m.json.\n" }
-    expect json_in("m.json") == `{"port":2,"theirs":1}`
+      == CommandResult { stdout: "~ port: 1 -> 2\n", stderr: "Wrote machine.json.\n" }
+    expect json_in("machine.json") == `{"port":2,"theirs":1}`
   })
 }
 
 test "the summary of a resumed edit compares it with today's tree" with scenarios {
   start = `{"debug": true, "name": "x", "proxy": false, "workers": 4}`
-  with_files([("base.json", start), ("d.json.start", start)], () => {
+  draft = `{"name": "x", "proxy": {"port": 3128, "tls": true}, "workers": 4}`
+  with_draft(base: start, start, draft, () => {
     write_file(
-      "m.json",
+      "machine.json",
       `{"name": {"$remove": true}, "proxy": {"host": "p1", "tls": true}, "workers": 4}`,
     )
-    write_file("d.json", `{"name": "x", "proxy": {"port": 3128, "tls": true}, "workers": 4}`)
     expect run_command(resume_as_is) == CommandResult {
       stdout: "- debug: true\n+ proxy.port: 3128\n"
         + "Dropping 1 overlay entry that had no effect.\n  workers\n",
-      stderr: "Wrote m.json.\n",
+      stderr: "Wrote machine.json.\n",
     }
 
-    expect json_in("m.json")
+    expect json_in("machine.json")
       == `{"debug":{"$remove":true},"name":{"$remove":true},`
         + `"proxy":{"host":"p1","port":3128,"tls":true}}`
   })
@@ -643,22 +645,23 @@ test "the summary of a resumed edit compares it with today's tree" with scenario
 
 test "each dropped entry is named, and a group comes before its keys" with scenarios {
   start = `{"a.b": 1, "db": {"host": "h", "pool": 5}, "port": 1, "tls": true}`
-  with_files([("base.json", start), ("d.json.start", start)], () => {
-    write_file("m.json", `{"tls": true, "old": {"$remove": true}, "db": {"pool": 5}, "a.b": 1}`)
-    write_file("d.json", start.replace(`"port": 1`, `"port": 2`))
+  with_draft(base: start, start, draft: start.replace(`"port": 1`, `"port": 2`), () => {
+    write_file(
+      "machine.json",
+      `{"tls": true, "old": {"$remove": true}, "db": {"pool": 5}, "a.b": 1}`,
+    )
     expect run_command(resume_as_is) == CommandResult {
       stdout: "~ port: 1 -> 2\nDropping 5 overlay entries that had no effect.\n"
         + "  \"a.b\"\n  db\n  db.pool\n  old\n  tls\n",
-      stderr: "Wrote m.json.\n",
+      stderr: "Wrote machine.json.\n",
     }
   })
 }
 
 test "an entry that the edit gives a new value isn't listed or counted" with scenarios {
   start = `{"db": {"host": "h", "pool": 5}, "port": 1}`
-  with_files([("base.json", start), ("d.json.start", start)], () => {
-    write_file("m.json", `{"db": {"pool": 5}, "port": 1}`)
-    write_file("d.json", `{"db": {"host": "k", "pool": 5}, "port": 2}`)
+  with_draft(base: start, start, draft: `{"db": {"host": "k", "pool": 5}, "port": 2}`, () => {
+    write_file("machine.json", `{"db": {"pool": 5}, "port": 1}`)
     expect run_command("{resume_as_is} --dry-run") == previewed(
       "~ db.host: \"h\" -> \"k\"\n~ port: 1 -> 2\n"
         + "Dropping 1 overlay entry that had no effect.\n  db.pool\n"
@@ -666,7 +669,7 @@ test "an entry that the edit gives a new value isn't listed or counted" with sce
     )
 
     write_file("d.json", `{"db": {"host": "h", "pool": 6}, "port": 1}`)
-    write_file("m.json", `{"db": {"pool": 5}}`)
+    write_file("machine.json", `{"db": {"pool": 5}}`)
     expect run_command(resume_as_is).stdout == "~ db.pool: 5 -> 6\n"
   })
 }
@@ -677,8 +680,7 @@ fn kept_in_draft(reason: Str, stdout: Str = "") -> CommandResult {
 }
 
 test "with --no-edit, a refusal names the draft itself, and makes no new one" with scenarios {
-  with_files([("base.json", `{"a": 1}`), ("d.json.start", `{"a": 1}`)], () => {
-    write_file("d.json", `{"a": 2,}`)
+  with_draft(base: `{"a": 1}`, start: `{"a": 1}`, draft: `{"a": 2,}`, () => {
     expect run_command(resume_as_is)
       == kept_in_draft("the edited tree must be JSON, but has a syntax error at byte 8")
     expect scenarios.count_files_containing(`"a": 2`) == 1
@@ -686,7 +688,7 @@ test "with --no-edit, a refusal names the draft itself, and makes no new one" wi
     write_file("d.json", concat([`{"a": "caf`, [0xe9], `"}`]))
     expect run_command(resume_as_is)
       == kept_in_draft(`the edited tree wasn't saved as UTF-8 (if you mean U+FFFD, write \ufffd)`)
-    expect read_file("m.json") is none
+    expect read_file("machine.json") is none
   })
 }
 
@@ -696,7 +698,7 @@ fn marker_reason(path: Str) -> Text {
 }
 
 test "a removal marker that's typed in the editor is refused, and the edit is kept" with scenarios {
-  with_tool(() => {
+  with_editor(() => {
     typed = `{"db": {"host": "site", "port": 1}, "debug": {"$remove": true}}`
     editor.will_type(typed)
     result = run_command(edit_machine)
@@ -717,54 +719,51 @@ test "the first marker in the summary's order is named, in a dry run too" with s
     (`{}`, `{"a.b": {"$remove": {"\u0024remove": true}}}`, `"a.b"."$remove"`),
   )
 
-  with_files([("base.json", start), ("d.json.start", start), ("d.json", draft)], () => {
+  with_draft(base: start, start, draft, () => {
     expect run_command("{resume_as_is} {option}") == kept_in_draft(marker_reason(path))
-    expect read_file("m.json") is none
+    expect read_file("machine.json") is none
   })
 }
 
 test "a clash is reported before a marker, which only counts if it's in the result" with scenarios {
-  with_files([("base.json", `{"a": 3}`), ("d.json.start", `{"a": 1}`)], () => {
-    write_file("d.json", `{"a": {"$remove": true}}`)
+  with_draft(base: `{"a": 3}`, start: `{"a": 1}`, draft: `{"a": {"$remove": true}}`, () => {
     expect run_command(resume_as_is)
       == kept_in_draft(clash_reason, "! a: was 1, mine \{\"$remove\":true}, theirs 3\n")
     expect run_command("{resume_as_is} --mine a") == kept_in_draft(marker_reason("a"))
     expect run_command("{resume_as_is} --theirs a")
-      == CommandResult { stdout: "No changes.\n", stderr: "Wrote m.json.\n" }
+      == CommandResult { stdout: "No changes.\n", stderr: "Wrote machine.json.\n" }
   })
 }
 
 test "a marker that's already a setting is left alone, and so is whatever only looks like one"
     with scenarios {
-  with_files([("base.json", `{"a": 1}`), ("m.json", `{"odd": {"$$remove": true}}`)], () => {
-    write_file("d.json.start", `{"a": 1, "odd": {"$remove": true}}`)
-    write_file(
-      "d.json",
-      `{"a": [{"k": {"$remove": true}}], "b": {"$remove": false}, `
-        + `"c": {"$remove": true, "x": 1}, "odd": {"$remove": true}}`,
-    )
+  start = `{"a": 1, "odd": {"$remove": true}}`
+  draft = `{"a": [{"k": {"$remove": true}}], "b": {"$remove": false}, `
+    + `"c": {"$remove": true, "x": 1}, "odd": {"$remove": true}}`
+  with_draft(base: `{"a": 1}`, start, draft, () => {
+    write_file("machine.json", `{"odd": {"$$remove": true}}`)
     expect run_command(resume_as_is) == CommandResult {
       stdout: "~ a: 1 -> [\{\"k\":\{\"$remove\":true}}]\n+ b: \{\"$remove\":false}\n"
         + "+ c: \{\"$remove\":true,\"x\":1}\n",
-      stderr: "Wrote m.json.\n",
+      stderr: "Wrote machine.json.\n",
     }
 
-    expect json_in("m.json")
+    expect json_in("machine.json")
       == `{"a":[{"k":{"$remove":true}}],"b":{"$$remove":false},"c":{"$$remove":true,"x":1},`
         + `"odd":{"$$remove":true}}`
   })
 }
 
 test "the whole tree is no key's value, so it may look like a marker" with scenarios {
-  with_files([("base.json", `{}`), ("d.json.start", `{}`), ("d.json", `{"$remove": true}`)], () => {
+  with_draft(base: `{}`, start: `{}`, draft: `{"$remove": true}`, () => {
     expect run_command(resume_as_is).exit_code == 0
-    expect json_in("m.json") == `{"$$remove":true}`
+    expect json_in("machine.json") == `{"$$remove":true}`
   })
 }
 
 test "whatever fails, a resumed overlay is the old one or the new one, and the draft stays"
     with scenarios {
-  with_tool(() => {
+  with_editor(() => {
     write_file("machine.json", `{"theirs": 1}`)
     write_draft(`{"a": 1}`)
     check_all_or_nothing("{resume_machine} --no-edit")
@@ -786,29 +785,29 @@ test "each clash is listed until --mine or --theirs names its very path" with sc
     `! log: was {"level":"info"}, mine {"level":"debug"}, theirs (absent)`,
   ]
 
-  with_files([("base.json", theirs), ("d.json.start", start), ("d.json", mine)], () => {
+  with_draft(base: theirs, start, draft: mine, () => {
     expect run_command(resume_as_is) == kept_in_draft(clash_reason, clashes.join("\n") + "\n")
 
     settle_three = "{resume_as_is} --mine cache --theirs allow --theirs log"
     expect run_command("{settle_three} --mine a.b --mine db")
       == kept_in_draft(clash_reason, "{clashes[0]}\n{clashes[3]}\n")
-    expect read_file("m.json") is none
+    expect read_file("machine.json") is none
 
     expect run_command(settle_three + ` --mine '"a.b"' --theirs db.port --theirs db.pool`)
       == CommandResult {
         stdout: "~ \"a.b\": null -> 1\n- cache: \{\"ttl\":90}\n~ db.pool: 5 -> 8\n",
-        stderr: "Wrote m.json.\n",
+        stderr: "Wrote machine.json.\n",
       }
 
-    expect json_in("m.json") == `{"a.b":1,"cache":{"$remove":true},"db":{"pool":8}}`
+    expect json_in("machine.json") == `{"a.b":1,"cache":{"$remove":true},"db":{"pool":8}}`
   })
 }
 
 test "any clash can be named as it was printed" with scenarios {
   key = each("-x", "--help", "-3", "-", "", "a b", "é", "\"\\", "\n", "\u{fffd}", "\u{10fee9}")
-  with_files([("d.json.start", `{}`)], () => {
-    write_file("base.json", "\{{json.quote(key)}: 1}")
-    write_file("d.json", "\{{json.quote(key).replace("\u{fffd}", `\ufffd`)}: 2}")
+  base = "\{{json.quote(key)}: 1}"
+  draft = "\{{json.quote(key).replace("\u{fffd}", `\ufffd`)}: 2}"
+  with_draft(base, start: `{}`, draft, () => {
     path = run_command(resume_as_is).stdout.trim_prefix("! ").cut(':').0
     option = if path.starts_with("-") { "--mine='{path}'" } else { "--mine '{path}'" }
     expect run_command("{resume_as_is} {option} {option}").stdout == "~ {path}: 1 -> 2\n"
@@ -817,7 +816,7 @@ test "any clash can be named as it was printed" with scenarios {
 
 test "the options for resuming need --resume" with scenarios {
   option = each("--no-edit", "--mine a", "--theirs a")
-  with_tool(() => {
+  with_editor(() => {
     expect run_command("{edit_machine} {option}")
       == not_started("--no-edit, --mine and --theirs need --resume (see --help)")
     expect editor.shown() == ""
@@ -825,7 +824,7 @@ test "the options for resuming need --resume" with scenarios {
 }
 
 test "a path can't be given to both sides, even if it's no clash" with scenarios {
-  with_tool(() => {
+  with_editor(() => {
     write_draft(`{}`)
     expect run_command("{resume_machine} --mine a --mine b --theirs b")
       == not_started("a path can't be given to both --mine and --theirs (see --help)")
@@ -833,7 +832,7 @@ test "a path can't be given to both sides, even if it's no clash" with scenarios
   })
 }
 
-fn previewed(stdout: Str, file: Str = "m.json") -> CommandResult {
+fn previewed(stdout: Str, file: Str = "machine.json") -> CommandResult {
   CommandResult { stdout, stderr: "Would write {file}.\n" }
 }
 
@@ -846,13 +845,14 @@ test "a dry run prints the overlay after the summary, and a real run then writes
   summary = "~ allow: [\"a\",\"b\"] -> [\"b\",\"a\"]\n~ db.port: 5432 -> 6432\n- debug: true\n"
   overlay = "\{\n  \"allow\": [\n    \"b\",\n    \"a\"\n  ],\n  \"db\": \{\n    \"port\": 6432\n"
     + "  },\n  \"debug\": \{\n    \"$remove\": true\n  }\n}\n"
-  with_files([("base.json", today), ("d.json.start", start), ("d.json", draft)], () => {
+  with_draft(base: today, start, draft, () => {
     write_file("site.json", `{"db": {"host": "db.paris"}}`)
-    command = "base.json site.json -o m.json --resume d.json --no-edit"
+    command = "{resume_machine} --no-edit"
     expect run_command("{command} --dry-run") == previewed(summary + overlay)
-    expect read_file("m.json") is none
-    expect run_command(command) == CommandResult { stdout: summary, stderr: "Wrote m.json.\n" }
-    expect read_file("m.json") == overlay
+    expect read_file("machine.json") is none
+    expect run_command(command)
+      == CommandResult { stdout: summary, stderr: "Wrote machine.json.\n" }
+    expect read_file("machine.json") == overlay
   })
 }
 
@@ -862,31 +862,32 @@ test "a dry run prints a kept layout as it is, and only adds a newline that's mi
   value = each("2", "\"\u{202e}\u{9b}é\"")
   tree = "\{\"a\": 5, \"b\": {value}}"
   layout = "\{ \"b\":{value},  \"a\":5 }"
-  with_files([("base.json", `{"a": 1, "b": 1}`), ("d.json.start", tree), ("d.json", tree)], () => {
-    write_file("m.json", layout + ending)
+  with_draft(base: `{"a": 1, "b": 1}`, start: tree, draft: tree, () => {
+    write_file("machine.json", layout + ending)
     expect run_command("{resume_as_is} --dry-run") == previewed("No changes.\n{layout}{printed}")
-    expect read_file("m.json") == layout + ending
+    expect read_file("machine.json") == layout + ending
   })
 }
 
 test "a dry run prints an empty overlay, and leaves the old one" with scenarios {
   (below, merged) = (`{"a": 1, "b": 1}`, `{"a": 5, "b": 1}`)
-  with_files([("base.json", below), ("d.json.start", merged), ("d.json", below)], () => {
-    write_file("m.json", merged)
+  with_draft(base: below, start: merged, draft: below, () => {
+    write_file("machine.json", merged)
     expect run_command("{resume_as_is} --dry-run")
       == previewed("~ a: 5 -> 1\nDropping 1 overlay entry that had no effect.\n  b\n\{}\n")
-    expect read_file("m.json") == merged
+    expect read_file("machine.json") == merged
   })
 }
 
 test "a clash stops a dry run until it's settled, and a missing folder doesn't" with scenarios {
-  with_files([("base.json", `{"pool": 5, "port": 7000}`)], () => {
-    write_file("d.json.start", `{"pool": 5, "port": 5432}`)
-    write_file("d.json", `{"pool": 8, "port": 6432}`)
+  base = `{"pool": 5, "port": 7000}`
+  start = `{"pool": 5, "port": 5432}`
+  draft = `{"pool": 8, "port": 6432}`
+  with_draft(base, start, draft, () => {
     expect run_command("{resume_as_is} --dry-run")
       == kept_in_draft(clash_reason, "! port: was 5432, mine 6432, theirs 7000\n")
 
-    file = "sites/new/m.json"
+    file = "sites/new/machine.json"
     stdout = "~ pool: 5 -> 8\n~ port: 7000 -> 6432\n\{\n  \"pool\": 8,\n  \"port\": 6432\n}\n"
     expect run_command("base.json -o {file} --resume d.json --no-edit --dry-run --mine port")
       == previewed(stdout, file)
@@ -895,8 +896,7 @@ test "a clash stops a dry run until it's settled, and a missing folder doesn't" 
 }
 
 test "a typo stops a dry run, and so does a second --dry-run" with scenarios {
-  with_files([("base.json", `{"a": 1}`), ("d.json.start", `{"a": 1}`)], () => {
-    write_file("d.json", `{"a": 2,}`)
+  with_draft(base: `{"a": 1}`, start: `{"a": 1}`, draft: `{"a": 2,}`, () => {
     expect run_command("{resume_as_is} --dry-run")
       == kept_in_draft("the edited tree must be JSON, but has a syntax error at byte 8")
 
@@ -914,19 +914,18 @@ fn lacks_path(option: Str) -> CommandResult {
 }
 
 test "a forgotten PATH doesn't turn a dry run into a real one" with scenarios {
-  with_files([("base.json", `{"a": 1}`), ("d.json.start", `{"a": 1}`)], () => {
-    write_file("d.json", `{"a": 2}`)
+  with_draft(base: `{"a": 1}`, start: `{"a": 1}`, draft: `{"a": 2}`, () => {
     expect run_command("{resume_as_is} --mine --dry-run") == lacks_path("--mine")
-    expect read_file("m.json") is none
+    expect read_file("machine.json") is none
   })
 }
 
 test "a PATH that begins with a dash is joined to its option" with scenarios {
-  with_files([("base.json", `{"-x": 3, "a": 1}`), ("d.json.start", `{"-x": 1, "a": 1}`)], () => {
-    write_file("d.json", `{"-x": 2, "a": 2}`)
+  (base, start, draft) = (`{"-x": 3, "a": 1}`, `{"-x": 1, "a": 1}`, `{"-x": 2, "a": 2}`)
+  with_draft(base, start, draft, () => {
     expect run_command("{resume_as_is} --mine=-x --theirs --dry-run") == lacks_path("--theirs")
     expect run_command("{resume_as_is} --mine=-x")
-      == CommandResult { stdout: "~ -x: 3 -> 2\n~ a: 1 -> 2\n", stderr: "Wrote m.json.\n" }
+      == CommandResult { stdout: "~ -x: 3 -> 2\n~ a: 1 -> 2\n", stderr: "Wrote machine.json.\n" }
   })
 }
 
@@ -945,7 +944,7 @@ test "no option takes an argument that begins with a dash as its value" with sce
     else => "-o machine.json --resume d.json"
   }
 
-  with_tool(() => {
+  with_editor(() => {
     write_draft(`{}`)
     files = all_files()
     result = run_command("base.json {others} {option} {next}")
@@ -979,7 +978,7 @@ test "whatever arguments are around --dry-run, no overlay is written" (
   // After a `--`, it would be a file's name.
   leading = before.filter(argument => argument != :end_of_options)
   arguments = (leading + [Argument.dry_run] + after).map(argument => argument.text).join(" ")
-  with_tool(() => {
+  with_editor(() => {
     write_draft(`{"a": 1}`)
     files = all_files()
     result = run_command("{if is_resumed { resume_machine } else { edit_machine }} {arguments}")
@@ -991,7 +990,7 @@ test "whatever arguments are around --dry-run, no overlay is written" (
 
 test "a PATH or a file that's named --dry-run isn't a second one" with scenarios {
   arguments = each("--mine=--dry-run", "--theirs=--dry-run", "-- --dry-run")
-  with_files([("base.json", `{}`), ("d.json.start", `{}`), ("d.json", `{}`)], () => {
+  with_draft(base: `{}`, start: `{}`, draft: `{}`, () => {
     write_file("--dry-run", `{}`)
     expect run_command("{resume_as_is} --dry-run {arguments}") == previewed("No changes.\n\{}\n")
     expect run_command("{resume_as_is} --dry-run --mine=-- --dry-run {arguments}")
@@ -1010,7 +1009,7 @@ fn draft_of_dry_run(result: CommandResult) -> Text {
 
 test "a dry run keeps what was typed, and resuming that writes what was printed" with scenarios {
   command = each(edit_machine, resume_machine)
-  with_tool(() => {
+  with_editor(() => {
     write_draft(`{}`)
     typed = `{"db": {"host": "site", "port": 1}, "debug": false}`
     editor.will_type(typed)
@@ -1032,10 +1031,10 @@ fn all_files() -> List<Text> {
 
 test "a dry run leaves no draft if nothing was changed in the editor" with scenarios {
   command = each(edit_machine, resume_machine)
-  with_tool(() => {
+  with_editor(() => {
     write_draft(`{"db": {"host": "site", "port": 1}, "debug": true}`)
     files = all_files()
-    expect run_command("{command} --dry-run") == previewed("No changes.\n\{}\n", "machine.json")
+    expect run_command("{command} --dry-run") == previewed("No changes.\n\{}\n")
     expect all_files() == files
   })
 }
@@ -1047,7 +1046,7 @@ test "the editor draws on the terminal if there's one, and not in the command's 
     each(("", false, "No changes.\n"), ("--dry-run", false, "No changes.\n\{}\n"), ("", true, ""))
 
   has_terminal = each(true, false)
-  with_tool(() => {
+  with_editor(() => {
     write_draft(`{"db": {"host": "site", "port": 1}, "debug": true}`)
     editor.will_draw()
     if fails_to_edit { editor.will_fail() }
@@ -1064,7 +1063,7 @@ test "the editor draws on the terminal if there's one, and not in the command's 
 }
 
 test "a dry run prints a draft that can't be saved" with scenarios {
-  with_tool(() => {
+  with_editor(() => {
     write_file("empty.json", `{}`)
     editor.will_type(`{"a": 1}`)
     process = start_editing("empty.json -o machine.json --dry-run")
@@ -1084,7 +1083,7 @@ test "a file that changes during a dry run stops it, and no overlay is printed" 
     ("machine.json", `{}`, "machine.json changed while you were editing"),
   )
 
-  with_tool(() => {
+  with_editor(() => {
     typed = `{"db": {"host": "site", "port": 1}}`
     editor.will_type(typed)
     process = start_editing("{edit_machine} --dry-run")
@@ -1095,7 +1094,7 @@ test "a file that changes during a dry run stops it, and no overlay is printed" 
 }
 
 test "a dry run doesn't get in the way of a real run at the same time" with scenarios {
-  with_tool(() => {
+  with_editor(() => {
     write_file("empty.json", `{}`)
     editor.will_type(`{"a": 1}`)
     first = start_editing("empty.json -o machine.json --dry-run")
@@ -1109,7 +1108,7 @@ test "a dry run doesn't get in the way of a real run at the same time" with scen
 test "signals stop a dry run as they do a real one" with scenarios {
   signal = each(unix.SignalKind.term, :hup, :int, :quit)
   delay = each(500ms, 3500ms)
-  with_tool(() => {
+  with_editor(() => {
     result = interrupt_saving(signal, delay, "{edit_machine} --dry-run")
     expect draft_after(result, "stopped by a signal", signal.exit_code()) == `{"a": 1}`
     expect result.stdout == "" and read_file("machine.json") == `{}`
@@ -1166,7 +1165,7 @@ test "for any files and any edit, it shows, prints and writes what the model doe
   existing: Existing,
   action: Edit,
 ) with scenarios {
-  with_tool(() => {
+  with_editor(() => {
     (names, below) = write_stack(base_puts, lower)
     inputs = names.map(name => read_file(name))
     previous = match existing {
@@ -1227,7 +1226,7 @@ test "every entry that leaves the overlay is named, unless the edit changed its 
   machine_puts: Puts,
   my_puts: Puts,
 ) with scenarios {
-  with_tool(() => {
+  with_editor(() => {
     (_, below) = write_stack(base_puts + pinned, [])
     previous = model.overlay_from(pinned + machine_puts)
     shown = model.merged(below, previous)
@@ -1279,7 +1278,7 @@ test "for any draft and any changes since, resuming prints and writes what the m
   settling: Settling,
   no_edit: Bool,
 ) with scenarios {
-  with_tool(() => {
+  with_editor(() => {
     (names, below) = write_stack(start_puts, [site_puts])
     previous = model.overlay_from(machine_puts)
     start = model.tree_from(start_puts)
@@ -1353,7 +1352,7 @@ test "if the files still give the start, resuming does just what saving would ha
   machine_puts: Puts,
   my_puts: Puts,
 ) with scenarios {
-  with_tool(() => {
+  with_editor(() => {
     (_, below) = write_stack(base_puts, [])
     previous = model.overlay_from(machine_puts)
     for name in ["saved.json", "resumed.json"] { write_file(name, model.overlay_json(previous)) }
@@ -1375,13 +1374,13 @@ test "if the files still give the start, resuming does just what saving would ha
 test "a group that a lower overlay removes comes back without its old keys" with scenarios {
   start = `{"db": {"host": "site"}, "debug": true}`
   draft = `{"db": {"host": "site", "port": 1}, "debug": true}`
-  with_files([("base.json", base), ("d.json.start", start), ("d.json", draft)], () => {
+  with_draft(base: usual_base, start, draft, () => {
     write_file("no-db.json", `{"db": {"$remove": true}}`)
-    write_file("site.json", site)
+    write_file("site.json", usual_site)
     expect run_command(
-      "base.json no-db.json site.json -o m.json --resume d.json --no-edit --dry-run"
+      "base.json no-db.json site.json -o machine.json --resume d.json --no-edit --dry-run"
     ) == previewed("+ db.port: 1\n\{\n  \"db\": \{\n    \"port\": 1\n  }\n}\n")
-    expect read_file("m.json") is none
+    expect read_file("machine.json") is none
   })
 }
 
@@ -1390,12 +1389,12 @@ test "a number's spelling counts, and a string's escapes and the order of keys d
   start = `{"big": 9007199254740993, "hosts": [{"name": "é", "port": 1}], "proxy": "p", "ratio": 1}`
   draft = `{"ratio": 1.0, "proxy": null, "hosts": [{"port": 1, "name": "\u00e9"}], `
     + `"big": 9007199254740992}`
-  with_files([("base.json", start), ("d.json.start", start), ("d.json", draft)], () => {
+  with_draft(base: start, start, draft, () => {
     expect run_command("{resume_as_is} --dry-run") == previewed(
       "~ big: 9007199254740993 -> 9007199254740992\n~ proxy: \"p\" -> null\n~ ratio: 1 -> 1.0\n"
         + "\{\n  \"big\": 9007199254740992,\n  \"proxy\": null,\n  \"ratio\": 1.0\n}\n"
     )
-    expect read_file("m.json") is none
+    expect read_file("machine.json") is none
   })
 }
 
@@ -1403,16 +1402,16 @@ test "an empty group stays, whether it's emptied, new or made by a needless mark
   below = `{"cache": false, "log": {"file": "f", "level": 1}}`
   start = `{"cache": {}, "log": {"file": "f", "level": 1}}`
   draft = `{"cache": {}, "log": {}, "tls": {}}`
-  with_files([("base.json", below), ("d.json.start", start), ("d.json", draft)], () => {
+  with_draft(base: below, start, draft, () => {
     previous = `{"cache": {"ttl": {"$remove": true}}}`
-    write_file("m.json", previous)
+    write_file("machine.json", previous)
     expect run_command("{resume_as_is} --dry-run") == previewed(
       "- log.file: \"f\"\n- log.level: 1\n+ tls: \{}\n"
         + "Dropping 1 overlay entry that had no effect.\n  cache.ttl\n"
         + "\{\n  \"cache\": \{},\n  \"log\": \{\n    \"file\": \{\n      \"$remove\": true\n    },\n"
         + "    \"level\": \{\n      \"$remove\": true\n    }\n  },\n  \"tls\": \{}\n}\n"
     )
-    expect read_file("m.json") == previous
+    expect read_file("machine.json") == previous
   })
 }
 
@@ -1421,42 +1420,39 @@ test "a path is spelled alike in a clash, after --mine, in the summary and as a 
   below = `{"": {"a.b": {"x y": 3, "z": 1}}}`
   start = `{"": {"a.b": {"x y": 1, "z": 1}}}`
   draft = `{"": {"a.b": {"x y": 2, "z": 1}}}`
-  with_files([("base.json", below), ("d.json.start", start), ("d.json", draft)], () => {
+  with_draft(base: below, start, draft, () => {
     previous = `{"": {"a.b": {"z": 1}}}`
-    write_file("m.json", previous)
+    write_file("machine.json", previous)
     path = `""."a.b"."x y"`
     expect run_command(resume_as_is)
       == kept_in_draft(clash_reason, "! {path}: was 1, mine 2, theirs 3\n")
-    expect read_file("m.json") == previous
+    expect read_file("machine.json") == previous
 
     expect run_command("{resume_as_is} --no-edit --mine '{path}'") == CommandResult {
       stdout: "~ {path}: 3 -> 2\nDropping 1 overlay entry that had no effect.\n  \"\".\"a.b\".z\n",
-      stderr: "Wrote m.json.\n",
+      stderr: "Wrote machine.json.\n",
     }
 
-    expect json_in("m.json") == `{"":{"a.b":{"x y":2}}}`
+    expect json_in("machine.json") == `{"":{"a.b":{"x y":2}}}`
   })
 }
 
 test "with --no-edit too, the overlay can't be a lower overlay or the start" with scenarios {
-  with_files(
-    [("base.json", `{"a": 1}`), ("d.json.start", `{"a": 1}`), ("d.json", `{"a": 2}`)],
-    () => {
-      write_file("site.json", `{}`)
-      expect run_command("base.json site.json -o ./site.json --resume d.json --no-edit")
-        == not_started("./site.json can't be both the overlay and a file below it")
-      expect run_command("base.json -o ./d.json.start --resume d.json --no-edit")
-        == not_started("d.json.start can't be both the overlay and a draft or its start")
-      expect read_file("site.json") == `{}` and read_file("d.json.start") == `{"a": 1}`
-    },
-  )
+  with_draft(base: `{"a": 1}`, start: `{"a": 1}`, draft: `{"a": 2}`, () => {
+    write_file("site.json", `{}`)
+    expect run_command("base.json site.json -o ./site.json --resume d.json --no-edit")
+      == not_started("./site.json can't be both the overlay and a file below it")
+    expect run_command("base.json -o ./d.json.start --resume d.json --no-edit")
+      == not_started("d.json.start can't be both the overlay and a draft or its start")
+    expect read_file("site.json") == `{}` and read_file("d.json.start") == `{"a": 1}`
+  })
 }
 
 test "a key that's repeated inside a list is refused" with scenarios {
   draft = `{"a": 2, "hosts": [{"port": 1, "port": 2}]}`
-  with_files([("base.json", `{"a": 1}`), ("d.json.start", `{"a": 1}`), ("d.json", draft)], () => {
+  with_draft(base: `{"a": 1}`, start: `{"a": 1}`, draft, () => {
     expect run_command(resume_as_is)
       == kept_in_draft(`the edited tree has the key "port" twice in one object`)
-    expect read_file("m.json") is none
+    expect read_file("machine.json") is none
   })
 }
