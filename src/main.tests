@@ -2,18 +2,25 @@
 import json
 import unix
 import server/scenarios {
-  CommandResult, HostProcess, read_file, run_command, set_disk_fault, start_command,
-  check_all_or_nothing, wait, write_file,
+  CommandResult, check_all_or_nothing, read_file, run_command, set_disk_fault, start_command, wait,
+  write_file,
+}
+import ./scenes/fake_editor as editor
+import ./scenes/helpers {
+  all_files, clash_reason, draft_after, draft_of_dry_run, draft_path, finish, json_in,
+  kept_in_draft, marker_reason, not_started, previewed, start_editing,
 }
 import ./model { Entries, Puts }
-import ./scenes/fake_editor as editor
 
-const usual_base = `{"db": {"host": "a", "port": 1}, "debug": true}`
-const usual_site = `{"db": {"host": "site"}}`
-const edit_machine = "base.json site.json -o machine.json"
+pub const usual_base = `{"db": {"host": "a", "port": 1}, "debug": true}`
+pub const usual_site = `{"db": {"host": "site"}}`
+
+pub const edit_machine = "base.json site.json -o machine.json"
+pub const resume_machine = "base.json site.json -o machine.json --resume d.json"
+pub const resume_as_is = "base.json -o machine.json --resume d.json --no-edit"
 
 // Runs the scene on a machine with the fake editor, whose files are base.json and site.json.
-fn with_editor(scene: fn()) {
+pub fn with_editor(scene: fn()) {
   scenarios.run(
     main,
     autostart: false,
@@ -24,9 +31,16 @@ fn with_editor(scene: fn()) {
   )
 }
 
-// Returns the file's JSON with no spaces.
-fn json_in(path: Str) -> Text? {
-  json.normalize(try read_file(path)) catch _ { return none }
+// Writes a draft whose edit began from the base and the site's overlay, as they are at first.
+pub fn write_draft(text: [u8]) {
+  write_file("d.json", text)
+  write_file("d.json.start", `{"db": {"host": "site", "port": 1}, "debug": true}`)
+}
+
+// Runs the scene on a machine with no editor, whose files are base.json, d.json and its start.
+pub fn with_draft(base: Str, start: Str, draft: Str, scene: fn()) {
+  files: [(Str, [u8])] = [("base.json", base), ("d.json.start", start), ("d.json", draft)]
+  scenarios.run(main, autostart: false, files: files, scene)
 }
 
 test "the merged tree is opened, and the edit becomes the top overlay" with scenarios {
@@ -80,39 +94,6 @@ test "earlier edits stay, unless they're undone or had no effect" with scenarios
     expect json_in(editor.shown_file) == `{"db":{"host":"site","port":2}}`
     expect json_in("machine.json") == `{"db":{"port":2}}`
   })
-}
-
-fn draft_path(result: CommandResult) -> Text {
-  (_, path) = result.stderr.trim_end().cut_text(". Your draft is kept in ")
-  path else panic("no draft is named in: {result.stderr}")
-}
-
-// Expects that the run failed for this reason, and returns the draft that its message names. That
-// draft's start has to match the `start` file, which by default is what the editor was shown.
-fn draft_after(
-  result: CommandResult,
-  reason: Str,
-  exit_code: Int = 1,
-  start: Str = editor.shown_file,
-) -> Text? {
-  path = draft_path(result)
-  expect result.stderr
-    == "edit-tree: {reason}. Use --resume to carry on. Your draft is kept in {path}\n"
-  expect result.exit_code == exit_code
-  expect read_file("{path}.start") == read_file(start)
-  read_file(path)
-}
-
-// Starts the command, and returns while its editor is open.
-fn start_editing(arguments: Str) -> HostProcess {
-  process = start_command(arguments)
-  wait(5s)
-  process
-}
-
-fn finish(process: HostProcess) -> CommandResult {
-  exit_code = process.wait_for_exit(1m) else panic("the command didn't end")
-  CommandResult { exit_code, stdout: process.stdout(), stderr: process.stderr() }
 }
 
 test "an edit that doesn't parse is kept, and nothing is written" with scenarios {
@@ -410,10 +391,6 @@ test "whatever fails, the overlay is the old one or the new one" with scenarios 
   })
 }
 
-fn not_started(message: Str) -> CommandResult {
-  CommandResult { exit_code: 2, stderr: "edit-tree: {message}\n" }
-}
-
 test "a file that can't be used is reported before the editor opens" with scenarios {
   with_editor(() => {
     expect run_command("base.json typo.json -o machine.json")
@@ -450,17 +427,6 @@ test "with no editor set, it says how to choose one" with scenarios {
     expect run_command("base.json -o machine.json")
       == not_started("set VISUAL or EDITOR to your editor")
   })
-}
-
-const resume_machine = "base.json site.json -o machine.json --resume d.json"
-
-const clash_reason = "your changes clash with others made since your edit began. "
-  + "Settle each clash with --mine PATH or --theirs PATH"
-
-// Writes a draft whose edit began from the base and the site's overlay, as they are at first.
-fn write_draft(text: [u8]) {
-  write_file("d.json", text)
-  write_file("d.json.start", `{"db": {"host": "site", "port": 1}, "debug": true}`)
 }
 
 test "a draft with a typo is mended and resumed, and others' changes stay" with scenarios {
@@ -585,14 +551,6 @@ test "a draft or a start that can't be used is named before the editor opens" wi
   })
 }
 
-// Runs the scene on a machine with no editor, whose files are base.json, d.json and its start.
-fn with_draft(base: Str, start: Str, draft: Str, scene: fn()) {
-  files: [(Str, [u8])] = [("base.json", base), ("d.json.start", start), ("d.json", draft)]
-  scenarios.run(main, autostart: false, files: files, scene)
-}
-
-const resume_as_is = "base.json -o machine.json --resume d.json --no-edit"
-
 test "with --no-edit, the draft counts as saved, and resuming it again changes nothing"
     with scenarios {
   start = `{"allow": ["10.0.0.1", "10.0.0.9"], "db": {"host": "db.paris", "port": 5432}, `
@@ -674,11 +632,6 @@ test "an entry that the edit gives a new value isn't listed or counted" with sce
   })
 }
 
-fn kept_in_draft(reason: Str, stdout: Str = "") -> CommandResult {
-  stderr = "edit-tree: {reason}. Use --resume to carry on. Your draft is kept in d.json\n"
-  CommandResult { exit_code: 1, stdout, stderr }
-}
-
 test "with --no-edit, a refusal names the draft itself, and makes no new one" with scenarios {
   with_draft(base: `{"a": 1}`, start: `{"a": 1}`, draft: `{"a": 2,}`, () => {
     expect run_command(resume_as_is)
@@ -690,11 +643,6 @@ test "with --no-edit, a refusal names the draft itself, and makes no new one" wi
       == kept_in_draft(`the edited tree wasn't saved as UTF-8 (if you mean U+FFFD, write \ufffd)`)
     expect read_file("machine.json") is none
   })
-}
-
-fn marker_reason(path: Str) -> Text {
-  `the edited tree has {"$remove": true} at `
-    + "{path}, but that only removes a key in an overlay, so delete the key instead"
 }
 
 test "a removal marker that's typed in the editor is refused, and the edit is kept" with scenarios {
@@ -830,10 +778,6 @@ test "a path can't be given to both sides, even if it's no clash" with scenarios
       == not_started("a path can't be given to both --mine and --theirs (see --help)")
     expect editor.shown() == ""
   })
-}
-
-fn previewed(stdout: Str, file: Str = "machine.json") -> CommandResult {
-  CommandResult { stdout, stderr: "Would write {file}.\n" }
 }
 
 test "a dry run prints the overlay after the summary, and a real run then writes it"
@@ -998,15 +942,6 @@ test "a PATH or a file that's named --dry-run isn't a second one" with scenarios
   })
 }
 
-// Expects that a dry run of machine.json succeeded, and returns the path of the draft that it kept.
-fn draft_of_dry_run(result: CommandResult) -> Text {
-  path = draft_path(result)
-  expect result.exit_code == 0
-  expect result.stderr
-    == "Would write machine.json.\nUse --resume to carry on. Your draft is kept in {path}\n"
-  path
-}
-
 test "a dry run keeps what was typed, and resuming that writes what was printed" with scenarios {
   command = each(edit_machine, resume_machine)
   with_editor(() => {
@@ -1023,10 +958,6 @@ test "a dry run keeps what was typed, and resuming that writes what was printed"
     expect run_command("{edit_machine} --resume {draft} --no-edit").exit_code == 0
     expect read_file("machine.json") == overlay
   })
-}
-
-fn all_files() -> List<Text> {
-  scenarios.main_host().edit_disk(disk => disk.files.keys().sorted())
 }
 
 test "a dry run leaves no draft if nothing was changed in the editor" with scenarios {
