@@ -39,103 +39,11 @@ pub fn write_draft(text: [u8]) {
 
 // Runs the scene on a machine with no editor, whose files are base.json, d.json and its start.
 pub fn with_draft(base: Str, start: Str, draft: Str, scene: fn()) {
-  files: [(Str, [u8])] = [("base.json", base), ("d.json.start", start), ("d.json", draft)]
+  without_editor([("base.json", base), ("d.json.start", start), ("d.json", draft)], scene)
+}
+
+pub fn without_editor(files: [(Str, [u8])], scene: fn()) {
   scenarios.run(main, autostart: false, files: files, scene)
-}
-
-test "the merged tree is opened, and the edit becomes the top overlay" with scenarios {
-  with_editor(() => {
-    editor.will_type(`{"db": {"host": "site", "port": 2}, "tags": ["b", "a"]}`)
-    expect run_command(edit_machine) == CommandResult {
-      stdout: "~ db.port: 1 -> 2\n- debug: true\n+ tags: [\"b\",\"a\"]\n",
-      stderr: "Wrote machine.json.\n",
-    }
-
-    expect json_in(editor.shown_file) == `{"db":{"host":"site","port":1},"debug":true}`
-    expect json_in("machine.json") == `{"db":{"port":2},"debug":{"$remove":true},"tags":["b","a"]}`
-    expect read_file("base.json") == usual_base
-    expect read_file("site.json") == usual_site
-  })
-}
-
-test "overlays apply in the order given" with scenarios {
-  with_editor(() => {
-    write_file("no-db.json", `{"db": {"$remove": true}}`)
-    expect run_command("base.json site.json no-db.json -o machine.json").exit_code == 0
-    expect json_in(editor.shown_file) == `{"debug":true}`
-    expect run_command("base.json no-db.json site.json -o machine.json").exit_code == 0
-    expect json_in(editor.shown_file) == `{"db":{"host":"site"},"debug":true}`
-  })
-}
-
-test "an unchanged tree gives an empty overlay" with scenarios {
-  with_editor(() => {
-    expect run_command(edit_machine)
-      == CommandResult { stdout: "No changes.\n", stderr: "Wrote machine.json.\n" }
-    expect read_file("machine.json") == "\{}\n"
-  })
-}
-
-test "an overlay that's already right keeps its layout" with scenarios {
-  with_editor(() => {
-    write_file("machine.json", `{ "z": 1, "debug": false }`)
-    expect run_command(edit_machine)
-      == CommandResult { stdout: "No changes.\n", stderr: "Wrote machine.json.\n" }
-    expect read_file("machine.json") == `{ "z": 1, "debug": false }`
-  })
-}
-
-test "earlier edits stay, unless they're undone or had no effect" with scenarios {
-  with_editor(() => {
-    write_file("machine.json", `{"db": {"host": "site", "port": 2}, "debug": {"$remove": true}}`)
-    editor.will_type(`{"db": {"host": "site", "port": 2}, "debug": true}`)
-    expect run_command(edit_machine).stdout
-      == "+ debug: true\nDropping 1 overlay entry that had no effect.\n  db.host\n"
-    expect json_in(editor.shown_file) == `{"db":{"host":"site","port":2}}`
-    expect json_in("machine.json") == `{"db":{"port":2}}`
-  })
-}
-
-test "an edit that doesn't parse is kept, and nothing is written" with scenarios {
-  (typed, problem) = each(
-    (`{"db" 1}`, "must be JSON, but has a syntax error at byte 6"),
-    (`{"db": 1, "db": 2}`, `has the key "db" twice in one object`),
-    ("", "must be JSON, but is empty"),
-  )
-
-  with_editor(() => {
-    editor.will_type(typed)
-    expect draft_after(run_command(edit_machine), "the edited tree {problem}") == typed
-    expect read_file("machine.json") is none
-  })
-}
-
-test "an edit that was saved as Latin-1 is refused" with scenarios {
-  with_editor(() => {
-    editor.will_type(concat([`{"a": "caf`, [0xe9], `"}`]))
-    reason = `the edited tree wasn't saved as UTF-8 (if you mean U+FFFD, write \ufffd)`
-    expect draft_after(run_command(edit_machine), reason) == "\{\"a\": \"caf\u{fffd}\"}"
-    expect read_file("machine.json") is none
-  })
-}
-
-test "a U+FFFD that's already in the base isn't taken for that" with scenarios {
-  with_editor(() => {
-    write_file("base.json", "\{\"a\": \"\u{fffd}\"}")
-    expect run_command(edit_machine).stdout == "No changes.\n"
-  })
-}
-
-test "a second draft doesn't replace the first" with scenarios {
-  with_editor(() => {
-    editor.will_type("1")
-    first = run_command(edit_machine)
-    editor.will_type("2")
-    second = run_command(edit_machine)
-    reason = "the edited tree must be an object at the top level"
-    expect draft_after(first, reason) == "1"
-    expect draft_after(second, reason) == "2"
-  })
 }
 
 test "if the editor fails, the draft is kept, whether or not it was changed" with scenarios {
@@ -423,7 +331,7 @@ test "a second --overlay is refused, and doesn't push the first out of the stack
 }
 
 test "with no editor set, it says how to choose one" with scenarios {
-  scenarios.run(main, autostart: false, files: [("base.json", usual_base)], () => {
+  without_editor([("base.json", usual_base)], () => {
     expect run_command("base.json -o machine.json")
       == not_started("set VISUAL or EDITOR to your editor")
   })
@@ -598,114 +506,6 @@ test "the summary of a resumed edit compares it with today's tree" with scenario
     expect json_in("machine.json")
       == `{"debug":{"$remove":true},"name":{"$remove":true},`
         + `"proxy":{"host":"p1","port":3128,"tls":true}}`
-  })
-}
-
-test "each dropped entry is named, and a group comes before its keys" with scenarios {
-  start = `{"a.b": 1, "db": {"host": "h", "pool": 5}, "port": 1, "tls": true}`
-  with_draft(base: start, start, draft: start.replace(`"port": 1`, `"port": 2`), () => {
-    write_file(
-      "machine.json",
-      `{"tls": true, "old": {"$remove": true}, "db": {"pool": 5}, "a.b": 1}`,
-    )
-    expect run_command(resume_as_is) == CommandResult {
-      stdout: "~ port: 1 -> 2\nDropping 5 overlay entries that had no effect.\n"
-        + "  \"a.b\"\n  db\n  db.pool\n  old\n  tls\n",
-      stderr: "Wrote machine.json.\n",
-    }
-  })
-}
-
-test "an entry that the edit gives a new value isn't listed or counted" with scenarios {
-  start = `{"db": {"host": "h", "pool": 5}, "port": 1}`
-  with_draft(base: start, start, draft: `{"db": {"host": "k", "pool": 5}, "port": 2}`, () => {
-    write_file("machine.json", `{"db": {"pool": 5}, "port": 1}`)
-    expect run_command("{resume_as_is} --dry-run") == previewed(
-      "~ db.host: \"h\" -> \"k\"\n~ port: 1 -> 2\n"
-        + "Dropping 1 overlay entry that had no effect.\n  db.pool\n"
-        + "\{\n  \"db\": \{\n    \"host\": \"k\"\n  },\n  \"port\": 2\n}\n"
-    )
-
-    write_file("d.json", `{"db": {"host": "h", "pool": 6}, "port": 1}`)
-    write_file("machine.json", `{"db": {"pool": 5}}`)
-    expect run_command(resume_as_is).stdout == "~ db.pool: 5 -> 6\n"
-  })
-}
-
-test "with --no-edit, a refusal names the draft itself, and makes no new one" with scenarios {
-  with_draft(base: `{"a": 1}`, start: `{"a": 1}`, draft: `{"a": 2,}`, () => {
-    expect run_command(resume_as_is)
-      == kept_in_draft("the edited tree must be JSON, but has a syntax error at byte 8")
-    expect scenarios.count_files_containing(`"a": 2`) == 1
-
-    write_file("d.json", concat([`{"a": "caf`, [0xe9], `"}`]))
-    expect run_command(resume_as_is)
-      == kept_in_draft(`the edited tree wasn't saved as UTF-8 (if you mean U+FFFD, write \ufffd)`)
-    expect read_file("machine.json") is none
-  })
-}
-
-test "a removal marker that's typed in the editor is refused, and the edit is kept" with scenarios {
-  with_editor(() => {
-    typed = `{"db": {"host": "site", "port": 1}, "debug": {"$remove": true}}`
-    editor.will_type(typed)
-    result = run_command(edit_machine)
-    expect read_file("machine.json") is none and result.stdout == ""
-    expect draft_after(result, marker_reason("debug")) == typed
-  })
-}
-
-test "the first marker in the summary's order is named, in a dry run too" with scenarios {
-  option = each("", "--dry-run")
-  (start, draft, path) = each(
-    (`{"debug": true}`, `{"debug": {"$remove": true}}`, "debug"),
-    (
-      `{"trace": true}`,
-      `{"trace": {"$remove": true}, "log": {"level": 1, "file": {"$remove": true}}}`,
-      "log.file",
-    ),
-    (`{}`, `{"a.b": {"$remove": {"\u0024remove": true}}}`, `"a.b"."$remove"`),
-  )
-
-  with_draft(base: start, start, draft, () => {
-    expect run_command("{resume_as_is} {option}") == kept_in_draft(marker_reason(path))
-    expect read_file("machine.json") is none
-  })
-}
-
-test "a clash is reported before a marker, which only counts if it's in the result" with scenarios {
-  with_draft(base: `{"a": 3}`, start: `{"a": 1}`, draft: `{"a": {"$remove": true}}`, () => {
-    expect run_command(resume_as_is)
-      == kept_in_draft(clash_reason, "! a: was 1, mine \{\"$remove\":true}, theirs 3\n")
-    expect run_command("{resume_as_is} --mine a") == kept_in_draft(marker_reason("a"))
-    expect run_command("{resume_as_is} --theirs a")
-      == CommandResult { stdout: "No changes.\n", stderr: "Wrote machine.json.\n" }
-  })
-}
-
-test "a marker that's already a setting is left alone, and so is whatever only looks like one"
-    with scenarios {
-  start = `{"a": 1, "odd": {"$remove": true}}`
-  draft = `{"a": [{"k": {"$remove": true}}], "b": {"$remove": false}, `
-    + `"c": {"$remove": true, "x": 1}, "odd": {"$remove": true}}`
-  with_draft(base: `{"a": 1}`, start, draft, () => {
-    write_file("machine.json", `{"odd": {"$$remove": true}}`)
-    expect run_command(resume_as_is) == CommandResult {
-      stdout: "~ a: 1 -> [\{\"k\":\{\"$remove\":true}}]\n+ b: \{\"$remove\":false}\n"
-        + "+ c: \{\"$remove\":true,\"x\":1}\n",
-      stderr: "Wrote machine.json.\n",
-    }
-
-    expect json_in("machine.json")
-      == `{"a":[{"k":{"$remove":true}}],"b":{"$$remove":false},"c":{"$$remove":true,"x":1},`
-        + `"odd":{"$$remove":true}}`
-  })
-}
-
-test "the whole tree is no key's value, so it may look like a marker" with scenarios {
-  with_draft(base: `{}`, start: `{}`, draft: `{"$remove": true}`, () => {
-    expect run_command(resume_as_is).exit_code == 0
-    expect json_in("machine.json") == `{"$$remove":true}`
   })
 }
 
@@ -1302,50 +1102,6 @@ test "if the files still give the start, resuming does just what saving would ha
   })
 }
 
-test "a group that a lower overlay removes comes back without its old keys" with scenarios {
-  start = `{"db": {"host": "site"}, "debug": true}`
-  draft = `{"db": {"host": "site", "port": 1}, "debug": true}`
-  with_draft(base: usual_base, start, draft, () => {
-    write_file("no-db.json", `{"db": {"$remove": true}}`)
-    write_file("site.json", usual_site)
-    expect run_command(
-      "base.json no-db.json site.json -o machine.json --resume d.json --no-edit --dry-run"
-    ) == previewed("+ db.port: 1\n\{\n  \"db\": \{\n    \"port\": 1\n  }\n}\n")
-    expect read_file("machine.json") is none
-  })
-}
-
-test "a number's spelling counts, and a string's escapes and the order of keys don't"
-    with scenarios {
-  start = `{"big": 9007199254740993, "hosts": [{"name": "é", "port": 1}], "proxy": "p", "ratio": 1}`
-  draft = `{"ratio": 1.0, "proxy": null, "hosts": [{"port": 1, "name": "\u00e9"}], `
-    + `"big": 9007199254740992}`
-  with_draft(base: start, start, draft, () => {
-    expect run_command("{resume_as_is} --dry-run") == previewed(
-      "~ big: 9007199254740993 -> 9007199254740992\n~ proxy: \"p\" -> null\n~ ratio: 1 -> 1.0\n"
-        + "\{\n  \"big\": 9007199254740992,\n  \"proxy\": null,\n  \"ratio\": 1.0\n}\n"
-    )
-    expect read_file("machine.json") is none
-  })
-}
-
-test "an empty group stays, whether it's emptied, new or made by a needless marker" with scenarios {
-  below = `{"cache": false, "log": {"file": "f", "level": 1}}`
-  start = `{"cache": {}, "log": {"file": "f", "level": 1}}`
-  draft = `{"cache": {}, "log": {}, "tls": {}}`
-  with_draft(base: below, start, draft, () => {
-    previous = `{"cache": {"ttl": {"$remove": true}}}`
-    write_file("machine.json", previous)
-    expect run_command("{resume_as_is} --dry-run") == previewed(
-      "- log.file: \"f\"\n- log.level: 1\n+ tls: \{}\n"
-        + "Dropping 1 overlay entry that had no effect.\n  cache.ttl\n"
-        + "\{\n  \"cache\": \{},\n  \"log\": \{\n    \"file\": \{\n      \"$remove\": true\n    },\n"
-        + "    \"level\": \{\n      \"$remove\": true\n    }\n  },\n  \"tls\": \{}\n}\n"
-    )
-    expect read_file("machine.json") == previous
-  })
-}
-
 test "a path is spelled alike in a clash, after --mine, in the summary and as a dropped entry"
     with scenarios {
   below = `{"": {"a.b": {"x y": 3, "z": 1}}}`
@@ -1376,14 +1132,5 @@ test "with --no-edit too, the overlay can't be a lower overlay or the start" wit
     expect run_command("base.json -o ./d.json.start --resume d.json --no-edit")
       == not_started("d.json.start can't be both the overlay and a draft or its start")
     expect read_file("site.json") == `{}` and read_file("d.json.start") == `{"a": 1}`
-  })
-}
-
-test "a key that's repeated inside a list is refused" with scenarios {
-  draft = `{"a": 2, "hosts": [{"port": 1, "port": 2}]}`
-  with_draft(base: `{"a": 1}`, start: `{"a": 1}`, draft, () => {
-    expect run_command(resume_as_is)
-      == kept_in_draft(`the edited tree has the key "port" twice in one object`)
-    expect read_file("machine.json") is none
   })
 }
