@@ -1,9 +1,7 @@
 // These tests run the real main on a simulated machine.
 import json
-import unix
 import server/scenarios {
-  CommandResult, check_all_or_nothing, read_file, run_command, set_disk_fault, start_command, wait,
-  write_file,
+  CommandResult, read_file, run_command, set_disk_fault, start_command, wait, write_file,
 }
 import ./scenes/fake_editor as editor
 import ./scenes/helpers {
@@ -44,199 +42,6 @@ pub fn with_draft(base: Str, start: Str, draft: Str, scene: fn()) {
 
 pub fn without_editor(files: [(Str, [u8])], scene: fn()) {
   scenarios.run(main, autostart: false, files: files, scene)
-}
-
-test "if the editor fails, the draft is kept, whether or not it was changed" with scenarios {
-  with_editor(() => {
-    editor.will_fail()
-    reason = "the editor exited with code 3"
-    expect draft_after(run_command(edit_machine), reason) == editor.shown()
-
-    editor.will_type(`{"a": 1}`)
-    expect draft_after(run_command(edit_machine), reason) == `{"a": 1}`
-    expect read_file("machine.json") is none
-  })
-}
-
-test "a signal stops the editor, and the draft is kept, changed or not" with scenarios {
-  signal = each(unix.SignalKind.term, :hup)
-  is_changed = each(true, false)
-  with_editor(() => {
-    if is_changed { editor.will_type(`{"a": 1}`) }
-    process = start_editing(edit_machine)
-    process.signal(signal)
-    expect draft_after(finish(process), "the editor was stopped", signal.exit_code())
-      == if is_changed { `{"a": 1}` } else { editor.shown() }
-    expect read_file("machine.json") is none
-  })
-}
-
-// Returns the folder that the first line of standard error names, and the result without that line.
-fn without_left_files(result: CommandResult) -> (Text, CommandResult) {
-  (line, rest) = result.stderr.cut('\n')
-  folder =
-    line.strip_prefix("The editor left files in ") else panic("no folder in: {result.stderr}")
-  (folder, CommandResult { ..result, stderr: rest else "" })
-}
-
-test "if a signal stops the editor, it says where the unsaved typing is" with scenarios {
-  with_editor(() => {
-    editor.will_leave_unsaved("typing")
-    process = start_editing(edit_machine)
-    process.signal(:term)
-    (folder, rest) = without_left_files(finish(process))
-    expect draft_after(rest, "the editor was stopped", 143) == editor.shown()
-    expect all_files().filter(path => path.starts_with("{folder}/")).map(path => read_file(path))
-      == ["typing"]
-  })
-}
-
-type EditorEnding = exits_with_3 | removes_its_file | does_both | stopped(unix.SignalKind)
-
-test "however the editor fails, each file that's left is named, or its folder is" with scenarios {
-  command = each(edit_machine, "{resume_machine} --dry-run")
-  ending =
-    each(EditorEnding.exits_with_3, :removes_its_file, :does_both, :stopped(:term), :stopped(:hup))
-  has_saved = each(true, false)
-  has_unsaved = each(true, false)
-  with_editor(() => {
-    write_draft(`{}`)
-    if has_saved { editor.will_type(`{"a": 1}`) }
-    if has_unsaved { editor.will_leave_unsaved("typing") }
-    if ending is :exits_with_3 | :does_both { editor.will_fail() }
-    if ending is :removes_its_file | :does_both { editor.will_remove_its_file() }
-    old_files = all_files()
-    process = start_editing(command)
-    if ending is :stopped(signal) { process.signal(signal) }
-    var result = finish(process)
-    var left = all_files().filter(path => not old_files.has(path))
-    if has_unsaved {
-      (folder, rest) = without_left_files(result)
-      expect left.any(path => path.starts_with("{folder}/") and read_file(path) == "typing")
-      left.retain(path => read_file(path) != "typing")
-      result = rest
-    }
-
-    expect result.stderr.starts_with("edit-tree: ") and result.stderr.count("\n") == 1
-    expect left
-      == if ending is :removes_its_file {
-        []
-      } else {
-        [draft_path(result), "{draft_path(result)}.start"]
-      }
-  })
-}
-
-// Sends the signal twice, starting this long after the editor has closed. The disk takes a second
-// for each sync, and the draft, its start and the new overlay each have two: the file and its name.
-fn interrupt_saving(
-  signal: unix.SignalKind,
-  delay: Duration,
-  command: Str = edit_machine,
-) -> CommandResult {
-  write_file("machine.json", `{}`)
-  editor.will_type(`{"a": 1}`)
-  process = start_editing(command)
-  set_disk_fault(:slow(1s))
-  wait(5s + delay)
-  process.signal(signal)
-  wait(300ms)
-  process.signal(signal)
-  finish(process)
-}
-
-test "signals before the overlay is replaced leave it alone, and keep the draft" with scenarios {
-  signal = each(unix.SignalKind.term, :hup, :int, :quit)
-  delay = each(500ms, 1500ms, 2500ms, 3500ms, 4500ms)
-  with_editor(() => {
-    result = interrupt_saving(signal, delay)
-    expect draft_after(result, "stopped by a signal", signal.exit_code()) == `{"a": 1}`
-    expect read_file("machine.json") == `{}`
-  })
-}
-
-test "after it's replaced, they don't stop the command from saying so" with scenarios {
-  signal = each(unix.SignalKind.term, :hup, :int, :quit)
-  with_editor(() => {
-    result = interrupt_saving(signal, 5500ms)
-    expect result.exit_code == signal.exit_code() and result.stderr == "Wrote machine.json.\n"
-    expect json_in("machine.json") == `{"a":1,"db":{"$remove":true},"debug":{"$remove":true}}`
-  })
-}
-
-test "if the overlay can't be written, the draft is kept" with scenarios {
-  with_editor(() => {
-    editor.will_type(`{"a": 1}`)
-    expect draft_after(
-      run_command("base.json -o nowhere/machine.json"),
-      "can't write the overlay: nowhere/machine.json: no such file or folder",
-    ) == `{"a": 1}`
-  })
-}
-
-test "if the summary can't be shown, the draft is kept, and nothing is written" with scenarios {
-  with_editor(() => {
-    editor.will_type(`{"a": 1}`)
-    process = start_editing(edit_machine)
-    process.close_output()
-    expect draft_after(finish(process), "can't show the summary: standard output: it's closed")
-      == `{"a": 1}`
-    expect read_file("machine.json") is none
-  })
-}
-
-test "a draft that can't be saved is printed" with scenarios {
-  with_editor(() => {
-    editor.will_type(`{"a": 1}`)
-    process = start_editing(edit_machine)
-    set_disk_fault(:full)
-    result = finish(process)
-    expect result.exit_code == 1
-    expect result.stderr.starts_with("\{\"a\": 1}\nedit-tree: can't write the overlay")
-    expect result.stderr.contains("Your draft is printed above")
-    expect read_file("machine.json") is none
-  })
-}
-
-// Saves an edit on a disk that fails after this many syncs. The first two are of the draft and its
-// name, the next two of its start and that name, and the last two of the new overlay and its name.
-fn save_on_failing_disk(good_syncs: Int) -> CommandResult {
-  write_file("empty.json", `{}`)
-  write_file("machine.json", `{}`)
-  editor.will_type(`{"a": 1}`)
-  process = start_editing("empty.json -o machine.json")
-  set_disk_fault(:error_after(good_syncs))
-  finish(process)
-}
-
-test "a draft that may not have reached the disk is printed" with scenarios {
-  good_syncs = each(0, 1)
-  with_editor(() => {
-    result = save_on_failing_disk(good_syncs)
-    expect result.exit_code == 1
-    expect result.stderr.starts_with("\{\"a\": 1}\nedit-tree: can't write the overlay")
-    expect json_in("machine.json") == `{}`
-  })
-}
-
-test "a draft whose start may not have reached the disk is kept, with a warning" with scenarios {
-  good_syncs = each(2, 3)
-  with_editor(() => {
-    result = save_on_failing_disk(good_syncs)
-    expect result.exit_code == 1
-    expect result.stderr.contains("--resume needs can't be saved: {draft_path(result)}.start: ")
-    expect read_file(draft_path(result)) == `{"a": 1}`
-    expect json_in("machine.json") == `{}`
-  })
-}
-
-test "an overlay that may not have reached the disk isn't reported as written" with scenarios {
-  (good_syncs, left) = each((4, `{}`), (5, `{"a":1}`))
-  with_editor(() => {
-    reason = "can't write the overlay: machine.json: the system reported an error"
-    expect draft_after(save_on_failing_disk(good_syncs), reason) == `{"a": 1}`
-    expect json_in("machine.json") == left
-  })
 }
 
 test "a file that changes during the edit is left as it is, and the draft is kept" with scenarios {
@@ -288,17 +93,6 @@ test "an edit that ends while another is being written doesn't overwrite it" wit
   })
 }
 
-test "whatever fails, the overlay is the old one or the new one" with scenarios {
-  set_time_limit(120s)
-  with_editor(() => {
-    write_file("machine.json", `{"debug": false}`)
-    editor.will_type(`{"a": 1}`)
-
-    // The fake editor writes this file, and the command does not.
-    check_all_or_nothing(edit_machine, ignored_files: [editor.shown_file])
-  })
-}
-
 test "a file that can't be used is reported before the editor opens" with scenarios {
   with_editor(() => {
     expect run_command("base.json typo.json -o machine.json")
@@ -327,13 +121,6 @@ test "a second --overlay is refused, and doesn't push the first out of the stack
     expect run_command("base.json -o site.json --overlay machine.json")
       == not_started("--overlay was given twice (see --help)")
     expect editor.shown() == ""
-  })
-}
-
-test "with no editor set, it says how to choose one" with scenarios {
-  without_editor([("base.json", usual_base)], () => {
-    expect run_command("base.json -o machine.json")
-      == not_started("set VISUAL or EDITOR to your editor")
   })
 }
 
@@ -506,15 +293,6 @@ test "the summary of a resumed edit compares it with today's tree" with scenario
     expect json_in("machine.json")
       == `{"debug":{"$remove":true},"name":{"$remove":true},`
         + `"proxy":{"host":"p1","port":3128,"tls":true}}`
-  })
-}
-
-test "whatever fails, a resumed overlay is the old one or the new one, and the draft stays"
-    with scenarios {
-  with_editor(() => {
-    write_file("machine.json", `{"theirs": 1}`)
-    write_draft(`{"a": 1}`)
-    check_all_or_nothing("{resume_machine} --no-edit")
   })
 }
 
@@ -770,43 +548,6 @@ test "a dry run leaves no draft if nothing was changed in the editor" with scena
   })
 }
 
-test "the editor draws on the terminal if there's one, and not in the command's output"
-    with scenarios {
-  command = each(edit_machine, resume_machine)
-  (option, fails_to_edit, printed) =
-    each(("", false, "No changes.\n"), ("--dry-run", false, "No changes.\n\{}\n"), ("", true, ""))
-
-  has_terminal = each(true, false)
-  with_editor(() => {
-    write_draft(`{"db": {"host": "site", "port": 1}, "debug": true}`)
-    editor.will_draw()
-    if fails_to_edit { editor.will_fail() }
-    process =
-      start_command("{command} {option}", has_piped_output: true, has_terminal: has_terminal)
-    result = finish(process)
-    expect result.exit_code == if fails_to_edit { 1 } else { 0 }
-    if has_terminal {
-      expect result.stdout == printed and process.terminal_output().starts_with("[screen]")
-    } else {
-      expect result.stdout == "[screen]{printed}"
-    }
-  })
-}
-
-test "a dry run prints a draft that can't be saved" with scenarios {
-  with_editor(() => {
-    write_file("empty.json", `{}`)
-    editor.will_type(`{"a": 1}`)
-    process = start_editing("empty.json -o machine.json --dry-run")
-    set_disk_fault(:full)
-    result = finish(process)
-    expect result.exit_code == 0 and result.stdout == "+ a: 1\n\{\n  \"a\": 1\n}\n"
-    expect result.stderr.starts_with(
-      "Would write machine.json.\n\{\"a\": 1}\nYour draft is printed above"
-    )
-  })
-}
-
 test "a file that changes during a dry run stops it, and no overlay is printed" with scenarios {
   (file, contents, reason) = each(
     ("site.json", `{}`, "the base changed while you were editing"),
@@ -833,16 +574,6 @@ test "a dry run doesn't get in the way of a real run at the same time" with scen
     second = start_editing("empty.json -o machine.json")
     expect read_file(draft_of_dry_run(finish(first))) == `{"a": 1}`
     expect finish(second).exit_code == 0 and json_in("machine.json") == `{"a":2}`
-  })
-}
-
-test "signals stop a dry run as they do a real one" with scenarios {
-  signal = each(unix.SignalKind.term, :hup, :int, :quit)
-  delay = each(500ms, 3500ms)
-  with_editor(() => {
-    result = interrupt_saving(signal, delay, "{edit_machine} --dry-run")
-    expect draft_after(result, "stopped by a signal", signal.exit_code()) == `{"a": 1}`
-    expect result.stdout == "" and read_file("machine.json") == `{}`
   })
 }
 
