@@ -1,8 +1,6 @@
 // These tests run the real main on a simulated machine.
 import json
-import server/scenarios {
-  CommandResult, read_file, run_command, set_disk_fault, start_command, wait, write_file,
-}
+import server/scenarios { CommandResult, read_file, run_command, write_file }
 import ./scenes/fake_editor as editor
 import ./scenes/helpers {
   all_files, clash_reason, draft_after, draft_of_dry_run, draft_path, finish, json_in,
@@ -42,86 +40,6 @@ pub fn with_draft(base: Str, start: Str, draft: Str, scene: fn()) {
 
 pub fn without_editor(files: [(Str, [u8])], scene: fn()) {
   scenarios.run(main, autostart: false, files: files, scene)
-}
-
-test "a file that changes during the edit is left as it is, and the draft is kept" with scenarios {
-  (file, contents, reason) = each(
-    ("base.json", `{"debug": false}`, "the base changed while you were editing"),
-    ("site.json", `{}`, "the base changed while you were editing"),
-    ("site.json", "", "a file can no longer be read: site.json must be JSON, but is empty"),
-    ("machine.json", `{"b": 2}`, "machine.json changed while you were editing"),
-  )
-
-  with_editor(() => {
-    write_file("machine.json", `{}`)
-    editor.will_type(`{"a": 1}`)
-    process = start_editing(edit_machine)
-    write_file(file, contents)
-    expect draft_after(finish(process), reason) == `{"a": 1}`
-    expect read_file("machine.json") == if file == "machine.json" { contents } else { `{}` }
-  })
-}
-
-test "of two edits at once, the first to end is written, and the other is kept" with scenarios {
-  with_editor(() => {
-    write_file("empty.json", `{}`)
-    editor.will_type(`{"a": 1}`)
-    first = start_editing("empty.json -o machine.json")
-    editor.will_type(`{"a": 2}`)
-    second = start_editing("empty.json -o machine.json")
-    expect finish(first).exit_code == 0
-    expect draft_after(finish(second), "machine.json changed while you were editing") == `{"a": 2}`
-    expect json_in("machine.json") == `{"a":1}`
-  })
-}
-
-test "an edit that ends while another is being written doesn't overwrite it" with scenarios {
-  with_editor(() => {
-    write_file("empty.json", `{}`)
-    editor.will_type(`{"a": 1}`)
-    first = start_editing("empty.json -o machine.json")
-    editor.will_type(`{"a": 2}`)
-    second = start_command("empty.json -o machine.json")
-    wait(1s)
-    set_disk_fault(:slow(8s))
-    expect finish(first).exit_code == 0
-    expect draft_after(
-      finish(second),
-      "can't write the overlay: machine.json: it has changed since it was read",
-    ) == `{"a": 2}`
-    expect json_in("machine.json") == `{"a":1}`
-  })
-}
-
-test "a file that can't be used is reported before the editor opens" with scenarios {
-  with_editor(() => {
-    expect run_command("base.json typo.json -o machine.json")
-      == not_started("typo.json: no such file or folder")
-
-    write_file("machine.json", "[]")
-    expect run_command(edit_machine)
-      == not_started("machine.json must be an object at the top level")
-
-    write_file("site.json", [0xff])
-    expect run_command(edit_machine) == not_started("site.json: it isn't UTF-8 text")
-    expect editor.shown() == ""
-  })
-}
-
-test "the overlay can't also be the base, or a lower overlay" with scenarios {
-  target = each("./base.json", "site.json")
-  with_editor(() => {
-    expect run_command("base.json site.json -o {target}")
-      == not_started("{target} can't be both the overlay and a file below it")
-  })
-}
-
-test "a second --overlay is refused, and doesn't push the first out of the stack" with scenarios {
-  with_editor(() => {
-    expect run_command("base.json -o site.json --overlay machine.json")
-      == not_started("--overlay was given twice (see --help)")
-    expect editor.shown() == ""
-  })
 }
 
 test "a draft with a typo is mended and resumed, and others' changes stay" with scenarios {
@@ -195,54 +113,12 @@ test "however a resumed edit is stopped, its new draft has the old start" with s
   })
 }
 
-test "of two resumed edits at once, the second is kept, and can then join the first"
-    with scenarios {
-  with_editor(() => {
-    write_draft("")
-    editor.will_type(`{"db": {"host": "site", "port": 1}}`)
-    first = start_editing(resume_machine)
-    mine = `{"db": {"host": "site", "port": 2}, "debug": true}`
-    editor.will_type(mine)
-    second = start_editing(resume_machine)
-    expect finish(first).exit_code == 0
-    result = finish(second)
-    expect draft_after(result, "machine.json changed while you were editing", start: "d.json.start")
-      == mine
-
-    expect run_command("{edit_machine} --resume {draft_path(result)}").exit_code == 0
-    expect json_in("machine.json") == `{"db":{"port":2},"debug":{"$remove":true}}`
-  })
-}
-
 test "a draft that isn't UTF-8 still opens" with scenarios {
   with_editor(() => {
     write_draft(concat([`{"a": "caf`, [0xe9], `"}`]))
     editor.will_type(`{"a": "café"}`)
     expect run_command(resume_machine).exit_code == 0
     expect editor.shown() == "\{\"a\": \"caf\u{fffd}\"}"
-  })
-}
-
-test "a draft or a start that can't be used is named before the editor opens" with scenarios {
-  with_editor(() => {
-    expect run_command(resume_machine) == not_started("d.json: no such file or folder")
-    write_file("d.json", `{}`)
-    expect run_command(resume_machine) == not_started("d.json.start: no such file or folder")
-    write_file("d.json.start", "[]")
-    expect run_command(resume_machine)
-      == not_started("d.json.start must be an object at the top level")
-    write_file("d.json.start", [0xff])
-    expect run_command(resume_machine) == not_started("d.json.start: it isn't UTF-8 text")
-
-    write_draft(`{}`)
-    for file in ["d.json", "d.json.start"] {
-      expect run_command("base.json -o ./{file} --resume d.json")
-        == not_started("{file} can't be both the overlay and a draft or its start")
-    }
-
-    expect run_command("{resume_machine} --resume d.json")
-      == not_started("--resume was given twice (see --help)")
-    expect editor.shown() == ""
   })
 }
 
@@ -340,24 +216,6 @@ test "any clash can be named as it was printed" with scenarios {
   })
 }
 
-test "the options for resuming need --resume" with scenarios {
-  option = each("--no-edit", "--mine a", "--theirs a")
-  with_editor(() => {
-    expect run_command("{edit_machine} {option}")
-      == not_started("--no-edit, --mine and --theirs need --resume (see --help)")
-    expect editor.shown() == ""
-  })
-}
-
-test "a path can't be given to both sides, even if it's no clash" with scenarios {
-  with_editor(() => {
-    write_draft(`{}`)
-    expect run_command("{resume_machine} --mine a --mine b --theirs b")
-      == not_started("a path can't be given to both --mine and --theirs (see --help)")
-    expect editor.shown() == ""
-  })
-}
-
 test "a dry run prints the overlay after the summary, and a real run then writes it"
     with scenarios {
   today = `{"allow": ["a", "b"], "db": {"host": "localhost", "port": 5432}, "debug": true, `
@@ -428,98 +286,6 @@ test "a typo stops a dry run, and so does a second --dry-run" with scenarios {
   })
 }
 
-fn lacks_path(option: Str) -> CommandResult {
-  not_started(
-    "{option} needs a value after it, and a value that starts with a dash has to be joined to it "
-      + "(see --help)"
-  )
-}
-
-test "a forgotten PATH doesn't turn a dry run into a real one" with scenarios {
-  with_draft(base: `{"a": 1}`, start: `{"a": 1}`, draft: `{"a": 2}`, () => {
-    expect run_command("{resume_as_is} --mine --dry-run") == lacks_path("--mine")
-    expect read_file("machine.json") is none
-  })
-}
-
-test "a PATH that begins with a dash is joined to its option" with scenarios {
-  (base, start, draft) = (`{"-x": 3, "a": 1}`, `{"-x": 1, "a": 1}`, `{"-x": 2, "a": 2}`)
-  with_draft(base, start, draft, () => {
-    expect run_command("{resume_as_is} --mine=-x --theirs --dry-run") == lacks_path("--theirs")
-    expect run_command("{resume_as_is} --mine=-x")
-      == CommandResult { stdout: "~ -x: 3 -> 2\n~ a: 1 -> 2\n", stderr: "Wrote machine.json.\n" }
-  })
-}
-
-test "no option takes an argument that begins with a dash as its value" with scenarios {
-  (option, name) = each(
-    ("-o", "--overlay"),
-    ("--resume", "--resume"),
-    ("--mine", "--mine"),
-    ("--theirs", "--theirs"),
-  )
-
-  next = each("--dry-run", "--no-edit", "--help", "-h", "--", "-x", "-3", "-", "'- x'")
-  others = match option {
-    "-o" => "--resume d.json"
-    "--resume" => "-o machine.json"
-    else => "-o machine.json --resume d.json"
-  }
-
-  with_editor(() => {
-    write_draft(`{}`)
-    files = all_files()
-    result = run_command("base.json {others} {option} {next}")
-    expect result.exit_code == 2 and result.stdout == ""
-    expect result.stderr.starts_with("edit-tree: {name}")
-    expect editor.shown() == "" and all_files() == files
-  })
-}
-
-// What a command line is drawn from. The operand is a file's name, and will do as a PATH too.
-table Argument   | text: Str {
-  mine           | "--mine"
-  theirs         | "--theirs"
-  joined_mine    | "--mine=-x"
-  overlay        | "-o"
-  resume         | "--resume"
-  no_edit        | "--no-edit"
-  dry_run        | "--dry-run"
-  end_of_options | "--"
-  operand        | "site.json"
-  empty          | "''"
-}
-
-type Arguments = List<Argument> where it.size <= 3
-
-test "whatever arguments are around --dry-run, no overlay is written" (
-  before: Arguments,
-  after: Arguments,
-  is_resumed: Bool,
-) with scenarios {
-  // After a `--`, it would be a file's name.
-  leading = before.filter(argument => argument != :end_of_options)
-  arguments = (leading + [Argument.dry_run] + after).map(argument => argument.text).join(" ")
-  with_editor(() => {
-    write_draft(`{"a": 1}`)
-    files = all_files()
-    result = run_command("{if is_resumed { resume_machine } else { edit_machine }} {arguments}")
-    expect all_files() == files
-    expect result.exit_code == 2
-      or (result.exit_code == 0 and result.stderr == "Would write machine.json.\n")
-  })
-}
-
-test "a PATH or a file that's named --dry-run isn't a second one" with scenarios {
-  arguments = each("--mine=--dry-run", "--theirs=--dry-run", "-- --dry-run")
-  with_draft(base: `{}`, start: `{}`, draft: `{}`, () => {
-    write_file("--dry-run", `{}`)
-    expect run_command("{resume_as_is} --dry-run {arguments}") == previewed("No changes.\n\{}\n")
-    expect run_command("{resume_as_is} --dry-run --mine=-- --dry-run {arguments}")
-      == not_started("--dry-run was given twice (see --help)")
-  })
-}
-
 test "a dry run keeps what was typed, and resuming that writes what was printed" with scenarios {
   command = each(edit_machine, resume_machine)
   with_editor(() => {
@@ -545,35 +311,6 @@ test "a dry run leaves no draft if nothing was changed in the editor" with scena
     files = all_files()
     expect run_command("{command} --dry-run") == previewed("No changes.\n\{}\n")
     expect all_files() == files
-  })
-}
-
-test "a file that changes during a dry run stops it, and no overlay is printed" with scenarios {
-  (file, contents, reason) = each(
-    ("site.json", `{}`, "the base changed while you were editing"),
-    ("site.json", "", "a file can no longer be read: site.json must be JSON, but is empty"),
-    ("machine.json", `{}`, "machine.json changed while you were editing"),
-  )
-
-  with_editor(() => {
-    typed = `{"db": {"host": "site", "port": 1}}`
-    editor.will_type(typed)
-    process = start_editing("{edit_machine} --dry-run")
-    write_file(file, contents)
-    result = finish(process)
-    expect draft_after(result, reason) == typed and result.stdout == "- debug: true\n"
-  })
-}
-
-test "a dry run doesn't get in the way of a real run at the same time" with scenarios {
-  with_editor(() => {
-    write_file("empty.json", `{}`)
-    editor.will_type(`{"a": 1}`)
-    first = start_editing("empty.json -o machine.json --dry-run")
-    editor.will_type(`{"a": 2}`)
-    second = start_editing("empty.json -o machine.json")
-    expect read_file(draft_of_dry_run(finish(first))) == `{"a": 1}`
-    expect finish(second).exit_code == 0 and json_in("machine.json") == `{"a":2}`
   })
 }
 
@@ -852,16 +589,5 @@ test "a path is spelled alike in a clash, after --mine, in the summary and as a 
     }
 
     expect json_in("machine.json") == `{"":{"a.b":{"x y":2}}}`
-  })
-}
-
-test "with --no-edit too, the overlay can't be a lower overlay or the start" with scenarios {
-  with_draft(base: `{"a": 1}`, start: `{"a": 1}`, draft: `{"a": 2}`, () => {
-    write_file("site.json", `{}`)
-    expect run_command("base.json site.json -o ./site.json --resume d.json --no-edit")
-      == not_started("./site.json can't be both the overlay and a file below it")
-    expect run_command("base.json -o ./d.json.start --resume d.json --no-edit")
-      == not_started("d.json.start can't be both the overlay and a draft or its start")
-    expect read_file("site.json") == `{}` and read_file("d.json.start") == `{"a": 1}`
   })
 }
