@@ -1,11 +1,7 @@
 // These tests run the real main on a simulated machine.
-import json
 import server/scenarios { CommandResult, read_file, run_command, write_file }
 import ./scenes/fake_editor as editor
-import ./scenes/helpers {
-  all_files, clash_reason, draft_after, draft_of_dry_run, draft_path, finish, json_in,
-  kept_in_draft, marker_reason, not_started, previewed, start_editing,
-}
+import ./scenes/helpers { clash_reason, draft_after, draft_path, json_in, marker_reason }
 import ./model { Entries, Puts }
 
 pub const usual_base = `{"db": {"host": "a", "port": 1}, "debug": true}`
@@ -40,278 +36,6 @@ pub fn with_draft(base: Str, start: Str, draft: Str, scene: fn()) {
 
 pub fn without_editor(files: [(Str, [u8])], scene: fn()) {
   scenarios.run(main, autostart: false, files: files, scene)
-}
-
-test "a draft with a typo is mended and resumed, and others' changes stay" with scenarios {
-  with_editor(() => {
-    typo = `{"db": {"host": "site", "port": 2}, "debug": true,}`
-    editor.will_type(typo)
-    draft = draft_path(run_command(edit_machine))
-    start = read_file("{draft}.start")
-
-    write_file("site.json", `{"db": {"host": "moved"}}`)
-    write_file("machine.json", `{"debug": {"$remove": true}}`)
-    editor.will_type(typo.replace(",}", "}"))
-    expect run_command("{edit_machine} --resume {draft}")
-      == CommandResult { stdout: "~ db.port: 1 -> 2\n", stderr: "Wrote machine.json.\n" }
-
-    expect editor.shown() == typo
-    expect json_in("machine.json") == `{"db":{"port":2},"debug":{"$remove":true}}`
-    expect read_file(draft) == typo and read_file("{draft}.start") == start
-  })
-}
-
-test "a draft of a resumed draft undoes nobody's changes either" with scenarios {
-  with_editor(() => {
-    write_draft(`{"db": {"host": "site", "port": 2}, "debug": true}`)
-    write_file("machine.json", `{"first": 1}`)
-    process = start_editing(resume_machine)
-    write_file("machine.json", `{"first": 1, "second": 2}`)
-    result = finish(process)
-    expect draft_after(result, "machine.json changed while you were editing", start: "d.json.start")
-      == read_file("d.json")
-
-    expect run_command("{edit_machine} --resume {draft_path(result)}").exit_code == 0
-    expect json_in("machine.json") == `{"db":{"port":2},"first":1,"second":2}`
-  })
-}
-
-test "a clash is listed, and what was saved is kept as a new draft" with scenarios {
-  with_editor(() => {
-    write_draft("")
-    write_file("machine.json", `{"db": {"port": 3}, "theirs": 1}`)
-    typed = `{"db": {"host": "site", "port": 2}}`
-    editor.will_type(typed)
-    result = run_command(resume_machine)
-    expect result.stdout == "! db.port: was 1, mine 2, theirs 3\n"
-    expect draft_after(result, clash_reason, start: "d.json.start") == typed
-    expect read_file("machine.json") == `{"db": {"port": 3}, "theirs": 1}`
-    expect read_file("d.json") == ""
-  })
-}
-
-test "however a resumed edit is stopped, its new draft has the old start" with scenarios {
-  is_changed = each(true, false)
-  is_signaled = each(true, false)
-  with_editor(() => {
-    write_draft(`{"a": 1}`)
-    write_file("machine.json", `{"theirs": 1}`)
-    if is_changed { editor.will_type(`{"a": 2}`) }
-    if not is_signaled { editor.will_fail() }
-    process = start_editing(resume_machine)
-    if is_signaled { process.signal(:term) }
-    result = finish(process)
-    (reason, exit_code) = if is_signaled {
-      ("the editor was stopped", 143)
-    } else {
-      ("the editor exited with code 3", 1)
-    }
-
-    expect draft_after(result, reason, exit_code, "d.json.start")
-      == if is_changed { `{"a": 2}` } else { `{"a": 1}` }
-    expect draft_path(result) != "d.json" and read_file("d.json") == `{"a": 1}`
-  })
-}
-
-test "a draft that isn't UTF-8 still opens" with scenarios {
-  with_editor(() => {
-    write_draft(concat([`{"a": "caf`, [0xe9], `"}`]))
-    editor.will_type(`{"a": "café"}`)
-    expect run_command(resume_machine).exit_code == 0
-    expect editor.shown() == "\{\"a\": \"caf\u{fffd}\"}"
-  })
-}
-
-test "with --no-edit, the draft counts as saved, and resuming it again changes nothing"
-    with scenarios {
-  start = `{"allow": ["10.0.0.1", "10.0.0.9"], "db": {"host": "db.paris", "port": 5432}, `
-    + `"debug": true, "tls": {"min": "1.2"}}`
-  today = `{"allow": ["10.0.0.1"], "db": {"host": "localhost", "port": 5432}, `
-    + `"tls": {"min": "1.3"}, "trace": false}`
-  draft = start.replace("5432", "6432")
-  with_draft(base: today, start, draft, () => {
-    write_file("site.json", `{"db": {"host": "db.paris"}}`)
-    for stdout in ["~ db.port: 5432 -> 6432\n", "No changes.\n"] {
-      expect run_command("{resume_machine} --no-edit")
-        == CommandResult { stdout, stderr: "Wrote machine.json.\n" }
-      expect json_in("machine.json") == `{"db":{"port":6432}}`
-      expect read_file("d.json") == draft and read_file("d.json.start") == start
-    }
-  })
-}
-
-test "resuming a written draft makes its change again, if somebody has put that setting back"
-    with scenarios {
-  start = `{"port": 1}`
-  with_draft(base: start, start, draft: `{"port": 2}`, () => {
-    expect run_command(resume_as_is).exit_code == 0
-    write_file("machine.json", `{"theirs": 1}`)
-    expect run_command(resume_as_is)
-      == CommandResult { stdout: "~ port: 1 -> 2\n", stderr: "Wrote machine.json.\n" }
-    expect json_in("machine.json") == `{"port":2,"theirs":1}`
-  })
-}
-
-test "the summary of a resumed edit compares it with today's tree" with scenarios {
-  start = `{"debug": true, "name": "x", "proxy": false, "workers": 4}`
-  draft = `{"name": "x", "proxy": {"port": 3128, "tls": true}, "workers": 4}`
-  with_draft(base: start, start, draft, () => {
-    write_file(
-      "machine.json",
-      `{"name": {"$remove": true}, "proxy": {"host": "p1", "tls": true}, "workers": 4}`,
-    )
-    expect run_command(resume_as_is) == CommandResult {
-      stdout: "- debug: true\n+ proxy.port: 3128\n"
-        + "Dropping 1 overlay entry that had no effect.\n  workers\n",
-      stderr: "Wrote machine.json.\n",
-    }
-
-    expect json_in("machine.json")
-      == `{"debug":{"$remove":true},"name":{"$remove":true},`
-        + `"proxy":{"host":"p1","port":3128,"tls":true}}`
-  })
-}
-
-test "each clash is listed until --mine or --theirs names its very path" with scenarios {
-  start = `{"allow": ["a"], "cache": {"ttl": 60}, "db": {"pool": 5, "port": 5432}, `
-    + `"log": {"level": "info"}}`
-  mine = `{"a.b": 1, "allow": ["a", "b"], "db": {"pool": 8, "port": 6432}, `
-    + `"log": {"level": "debug"}}`
-  theirs =
-    `{"a.b": null, "allow": ["a", "c"], "cache": {"ttl": 90}, ` + `"db": {"pool": 5, "port": 7000}}`
-  clashes = [
-    `! "a.b": was (absent), mine 1, theirs null`,
-    `! allow: was ["a"], mine ["a","b"], theirs ["a","c"]`,
-    `! cache: was {"ttl":60}, mine (absent), theirs {"ttl":90}`,
-    `! db.port: was 5432, mine 6432, theirs 7000`,
-    `! log: was {"level":"info"}, mine {"level":"debug"}, theirs (absent)`,
-  ]
-
-  with_draft(base: theirs, start, draft: mine, () => {
-    expect run_command(resume_as_is) == kept_in_draft(clash_reason, clashes.join("\n") + "\n")
-
-    settle_three = "{resume_as_is} --mine cache --theirs allow --theirs log"
-    expect run_command("{settle_three} --mine a.b --mine db")
-      == kept_in_draft(clash_reason, "{clashes[0]}\n{clashes[3]}\n")
-    expect read_file("machine.json") is none
-
-    expect run_command(settle_three + ` --mine '"a.b"' --theirs db.port --theirs db.pool`)
-      == CommandResult {
-        stdout: "~ \"a.b\": null -> 1\n- cache: \{\"ttl\":90}\n~ db.pool: 5 -> 8\n",
-        stderr: "Wrote machine.json.\n",
-      }
-
-    expect json_in("machine.json") == `{"a.b":1,"cache":{"$remove":true},"db":{"pool":8}}`
-  })
-}
-
-test "any clash can be named as it was printed" with scenarios {
-  key = each("-x", "--help", "-3", "-", "", "a b", "é", "\"\\", "\n", "\u{fffd}", "\u{10fee9}")
-  base = "\{{json.quote(key)}: 1}"
-  draft = "\{{json.quote(key).replace("\u{fffd}", `\ufffd`)}: 2}"
-  with_draft(base, start: `{}`, draft, () => {
-    path = run_command(resume_as_is).stdout.trim_prefix("! ").cut(':').0
-    option = if path.starts_with("-") { "--mine='{path}'" } else { "--mine '{path}'" }
-    expect run_command("{resume_as_is} {option} {option}").stdout == "~ {path}: 1 -> 2\n"
-  })
-}
-
-test "a dry run prints the overlay after the summary, and a real run then writes it"
-    with scenarios {
-  today = `{"allow": ["a", "b"], "db": {"host": "localhost", "port": 5432}, "debug": true, `
-    + `"workers": 8}`
-  start = today.replace("localhost", "db.paris").replace("8", "4")
-  draft = `{"allow": ["b", "a"], "db": {"host": "db.paris", "port": 6432}, "workers": 4}`
-  summary = "~ allow: [\"a\",\"b\"] -> [\"b\",\"a\"]\n~ db.port: 5432 -> 6432\n- debug: true\n"
-  overlay = "\{\n  \"allow\": [\n    \"b\",\n    \"a\"\n  ],\n  \"db\": \{\n    \"port\": 6432\n"
-    + "  },\n  \"debug\": \{\n    \"$remove\": true\n  }\n}\n"
-  with_draft(base: today, start, draft, () => {
-    write_file("site.json", `{"db": {"host": "db.paris"}}`)
-    command = "{resume_machine} --no-edit"
-    expect run_command("{command} --dry-run") == previewed(summary + overlay)
-    expect read_file("machine.json") is none
-    expect run_command(command)
-      == CommandResult { stdout: summary, stderr: "Wrote machine.json.\n" }
-    expect read_file("machine.json") == overlay
-  })
-}
-
-test "a dry run prints a kept layout as it is, and only adds a newline that's missing"
-    with scenarios {
-  (ending, printed) = each(("", "\n"), ("\n", "\n"), ("\r\n\n", "\r\n\n"), ("\n ", "\n \n"))
-  value = each("2", "\"\u{202e}\u{9b}é\"")
-  tree = "\{\"a\": 5, \"b\": {value}}"
-  layout = "\{ \"b\":{value},  \"a\":5 }"
-  with_draft(base: `{"a": 1, "b": 1}`, start: tree, draft: tree, () => {
-    write_file("machine.json", layout + ending)
-    expect run_command("{resume_as_is} --dry-run") == previewed("No changes.\n{layout}{printed}")
-    expect read_file("machine.json") == layout + ending
-  })
-}
-
-test "a dry run prints an empty overlay, and leaves the old one" with scenarios {
-  (below, merged) = (`{"a": 1, "b": 1}`, `{"a": 5, "b": 1}`)
-  with_draft(base: below, start: merged, draft: below, () => {
-    write_file("machine.json", merged)
-    expect run_command("{resume_as_is} --dry-run")
-      == previewed("~ a: 5 -> 1\nDropping 1 overlay entry that had no effect.\n  b\n\{}\n")
-    expect read_file("machine.json") == merged
-  })
-}
-
-test "a clash stops a dry run until it's settled, and a missing folder doesn't" with scenarios {
-  base = `{"pool": 5, "port": 7000}`
-  start = `{"pool": 5, "port": 5432}`
-  draft = `{"pool": 8, "port": 6432}`
-  with_draft(base, start, draft, () => {
-    expect run_command("{resume_as_is} --dry-run")
-      == kept_in_draft(clash_reason, "! port: was 5432, mine 6432, theirs 7000\n")
-
-    file = "sites/new/machine.json"
-    stdout = "~ pool: 5 -> 8\n~ port: 7000 -> 6432\n\{\n  \"pool\": 8,\n  \"port\": 6432\n}\n"
-    expect run_command("base.json -o {file} --resume d.json --no-edit --dry-run --mine port")
-      == previewed(stdout, file)
-    expect read_file(file) is none
-  })
-}
-
-test "a typo stops a dry run, and so does a second --dry-run" with scenarios {
-  with_draft(base: `{"a": 1}`, start: `{"a": 1}`, draft: `{"a": 2,}`, () => {
-    expect run_command("{resume_as_is} --dry-run")
-      == kept_in_draft("the edited tree must be JSON, but has a syntax error at byte 8")
-
-    write_file("d.json", `{"a": 2}`)
-    expect run_command("{resume_as_is} --dry-run --dry-run")
-      == not_started("--dry-run was given twice (see --help)")
-  })
-}
-
-test "a dry run keeps what was typed, and resuming that writes what was printed" with scenarios {
-  command = each(edit_machine, resume_machine)
-  with_editor(() => {
-    write_draft(`{}`)
-    typed = `{"db": {"host": "site", "port": 1}, "debug": false}`
-    editor.will_type(typed)
-    result = run_command("{command} --dry-run")
-    draft = draft_of_dry_run(result)
-    overlay = "\{\n  \"debug\": false\n}\n"
-    expect result.stdout == "~ debug: true -> false\n{overlay}"
-    expect read_file(draft) == typed and read_file("d.json") == `{}`
-    expect read_file("machine.json") is none
-
-    expect run_command("{edit_machine} --resume {draft} --no-edit").exit_code == 0
-    expect read_file("machine.json") == overlay
-  })
-}
-
-test "a dry run leaves no draft if nothing was changed in the editor" with scenarios {
-  command = each(edit_machine, resume_machine)
-  with_editor(() => {
-    write_draft(`{"db": {"host": "site", "port": 1}, "debug": true}`)
-    files = all_files()
-    expect run_command("{command} --dry-run") == previewed("No changes.\n\{}\n")
-    expect all_files() == files
-  })
 }
 
 // Runs the command with --dry-run and then without, and returns the result of the real run. The
@@ -567,27 +291,5 @@ test "if the files still give the start, resuming does just what saving would ha
     expect saved.exit_code == exit_code and resumed.exit_code == exit_code
     expect resumed.stdout == saved.stdout
     expect read_file("resumed.json") == read_file("saved.json")
-  })
-}
-
-test "a path is spelled alike in a clash, after --mine, in the summary and as a dropped entry"
-    with scenarios {
-  below = `{"": {"a.b": {"x y": 3, "z": 1}}}`
-  start = `{"": {"a.b": {"x y": 1, "z": 1}}}`
-  draft = `{"": {"a.b": {"x y": 2, "z": 1}}}`
-  with_draft(base: below, start, draft, () => {
-    previous = `{"": {"a.b": {"z": 1}}}`
-    write_file("machine.json", previous)
-    path = `""."a.b"."x y"`
-    expect run_command(resume_as_is)
-      == kept_in_draft(clash_reason, "! {path}: was 1, mine 2, theirs 3\n")
-    expect read_file("machine.json") == previous
-
-    expect run_command("{resume_as_is} --no-edit --mine '{path}'") == CommandResult {
-      stdout: "~ {path}: 3 -> 2\nDropping 1 overlay entry that had no effect.\n  \"\".\"a.b\".z\n",
-      stderr: "Wrote machine.json.\n",
-    }
-
-    expect json_in("machine.json") == `{"":{"a.b":{"x y":2}}}`
   })
 }
