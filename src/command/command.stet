@@ -162,7 +162,8 @@ pub fn run(options: Options) fails Failure {
   session = sessions.begin(options) catch e { fail Failure.not_started(e.message) }
   if options.no_edit and options.resume is some(file) {
     finish(options, session, session.text()) catch e {
-      fail Failure.not_saved("{e.explained()}. {drafts.kept_in(file.path())}")
+      draft = drafts.Draft { path: file.path(), state: :saved }
+      fail Failure.not_saved("{e.explained()}. {draft.locate_or_print()}")
     }
   } else {
     edit_and_finish(options, session)
@@ -173,12 +174,12 @@ fn edit_and_finish(options: Options, session: Session) {
   text = editor.run(session.text(), session.start_text())
   draft = drafts.save(text, session.start_text())
   finish(options, session, text) catch e {
-    fail Failure.not_saved("{e.explained()}. {drafts.keep(draft, text)}")
+    fail Failure.not_saved("{e.explained()}. {draft.locate_or_print()}")
   }
 
   // A dry run has written nothing, so the draft is the only copy of what the user typed.
   if options.dry_run and text != session.text() {
-    io.print_error(drafts.keep(draft, text))
+    io.print_error(draft.locate_or_print())
   } else {
     drafts.discard(draft)
   }

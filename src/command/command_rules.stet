@@ -71,7 +71,9 @@ spec fn is_kept(text: Str, message: Str) -> Bool {
 }
 
 spec fn is_kept_and_told(text: Str) -> Bool {
-  any drafts.keep returned message { io.print_error(message) called and is_kept(text, message) }
+  any drafts.Draft.locate_or_print returned message {
+    io.print_error(message) called and is_kept(text, message)
+  }
 }
 
 spec fn is_text_unchanged() -> Bool {

@@ -6,7 +6,7 @@ import io
 import tasks
 
 internal data Draft { path: Path, state: State }
-internal type State = saved | without_start(io.Error) | unsaved(io.Error)
+internal type State = saved | without_start(io.Error) | unsaved(Text, io.Error)
 
 internal fn save(text: Str, start: Str) -> Draft {
   // It's saved under a random name in the temporary folder, and so not over a file of the user's.
@@ -20,15 +20,15 @@ internal fn save(text: Str, start: Str) -> Draft {
   }
 
   // The draft's state says whether the text is on disk.
-  claim if result.state is :unsaved(_) {
-    io.save_private(_, text.bytes) failed _
+  claim if result.state is :unsaved(held, _) {
+    held == text and io.save_private(_, text.bytes) failed _
   } else {
     io.save_private(result.path, text.bytes) returned _ and add_start(result.path) called
   }
 
   // The text goes first, since the editor's file is gone and this is the only copy.
   path = draft_path(io.temp_folder(), Random.bytes(8))
-  save_file(path, text) catch e { return Draft { path, state: :unsaved(e) } }
+  save_file(path, text) catch e { return Draft { path, state: :unsaved(text, e) } }
 
   add_start(path, start)
 }
@@ -54,33 +54,26 @@ fn draft_path(folder: Path, id: [u8]) -> Path {
   "{folder}/{name}"
 }
 
-// Leaves the draft of this text to the user, and returns the words that tell them where it is.
-internal fn keep(draft: Draft, text: Str) -> Text {
-  claim if draft.state is :unsaved(_) {
+// Returns the words that tell the user where their draft is. One that isn't on disk is printed now,
+// since the editor's file is gone and this is the only copy.
+internal fn Draft.locate_or_print(self) -> Text {
+  claim if @state is :unsaved(text, _) {
     io.print_error(text) called
   } else {
-    result.ends_with(draft.path.display())
+    result.ends_with(@path.display())
   }
 
-  // The editor's file is gone, so this is the only copy.
-  if draft.state is :unsaved(_) { io.print_error(text) }
-
-  draft.whereabouts()
-}
-
-internal fn Draft.whereabouts(self) -> Text {
+  location = "Your draft is kept in {@path.display()}"
   match @state {
-    :saved => kept_in(@path)
+    :saved => "Use --resume to carry on. {location}"
     :without_start(problem) =>
-      "The start that --resume needs can't be saved: {problem.unquoted()}. {location(@path)}"
-    :unsaved(problem) =>
+      "The start that --resume needs can't be saved: {problem.unquoted()}. {location}"
+    :unsaved(text, problem) => {
+      io.print_error(text)
       "Your draft is printed above, since it can't be saved for --resume: {problem.unquoted()}"
+    }
   }
 }
-
-internal fn kept_in(path: Path) -> Text { "Use --resume to carry on. {location(path)}" }
-
-fn location(path: Path) -> Text { "Your draft is kept in {path.display()}" }
 
 // Even a save that failed may have left its file, so this doesn't go by the draft's state.
 internal fn discard(draft: Draft) {

@@ -24,12 +24,12 @@ internal fn run(text: Str, start: Str) -> Text {
     :failed(status) => {
       draft = drafts.save(text, start)
       drafts.mention_left_files(folder, draft.path.display())
-      fail Failure.not_saved("{problem(status)}. {drafts.keep(draft, text)}")
+      fail Failure.not_saved("{problem(status)}. {draft.locate_or_print()}")
     }
     :draft_left(path, status) => {
       draft = drafts.add_start(path, start)
       drafts.mention_left_files(folder, path.display())
-      fail Failure.not_saved("{problem(status)}. {draft.whereabouts()}")
+      fail Failure.not_saved("{problem(status)}. {draft.locate_or_print()}")
     }
   }
 }
