@@ -1,9 +1,11 @@
 // Keeps an edit on disk until it has become an overlay. Beside each draft is its start, which holds
 // the tree that the edit began from.
 import codec
-import file_details
 import io
 import tasks
+
+// A start's name is its draft's with this added. Only a Literal can be added to a Path as it is.
+internal const start_ending: Literal = ".start"
 
 internal data Draft { path: Path, state: State }
 internal type State = saved | without_start(io.Error) | unsaved(Text, io.Error)
@@ -47,7 +49,7 @@ internal fn add_start(path: Path, start: Str) -> Draft {
 // the draft, so it mustn't cancel this.
 fn save_file(path: Path, text: Str) { tasks.uncanceled(forever, () => io.save_private(path, text)) }
 
-internal fn start_path(draft: Path) -> Path { "{draft}.start" }
+fn start_path(draft: Path) -> Path { "{draft}{start_ending}" }
 
 fn draft_path(folder: Path, id: [u8]) -> Path {
   name = "edit-tree-draft-{codec.hex(id)}.json"
@@ -84,34 +86,4 @@ internal fn discard(draft: Draft) {
     io.remove(draft.path, durable: false)
     io.remove(start_path(draft.path), durable: false)
   }) catch _ {}
-}
-
-// Makes a folder for the editor's file, which is a draft too. An editor may replace that file with
-// one that anybody can read, so it's the folder that keeps it private.
-internal fn make_editor_folder() -> Path {
-  name = "edit-tree-{codec.hex(Random.bytes(8))}"
-  folder: Path = "{io.temp_folder()}/{name}"
-  file_details.make_folder(folder, 0o700)
-  folder
-}
-
-// The folder stays if the editor left anything in it.
-internal fn tidy_editor_folder(folder: Path) {
-  _ = as_cleanup(() => io.remove_folder_if_empty(folder, durable: false)) catch _ { false }
-}
-
-// An editor that fails may leave unsaved typing in its folder, as vim does in a swap file. `named`
-// is the path that the run's last message gives, so that file and its start need no mention.
-internal fn mention_left_files(folder: Path, named: Str) {
-  if may_hold_others(folder, named) {
-    io.print_error("The editor left files in {folder.display()}")
-  }
-}
-
-fn may_hold_others(folder: Path, named: Str) -> Bool {
-  names = tasks.uncanceled(forever, () => io.list_names(folder)) catch e {
-    return e.reason != :missing
-  }
-
-  names.any(name => not named.ends_with("/{name}") and not "{named}.start".ends_with("/{name}"))
 }

@@ -4,6 +4,7 @@ import io
 import settings
 import tree { Tree }
 import ./command_line { Options }
+import ./drafts
 import ./layers { BadFile }
 
 internal data Resumed { text: Text, start_text: Text, start: Tree }
@@ -59,6 +60,9 @@ fn read_file(path: Path, top: cli.File) -> List<u8> {
 fn given_start_path(draft: Path) -> Path {
   settings.load(() => {
     options = cli.given<Options>() catch _ { return none }
-    Path.read("{(try options.resume).text()}.start")
-  }) else fail BadFile { message: "can't work out the path of {draft.display()}.start" }
+    Path.read("{(try options.resume).text()}{drafts.start_ending}")
+  })
+    else fail BadFile {
+      message: "can't work out the path of {draft.display()}{drafts.start_ending}",
+    }
 }
