@@ -14,9 +14,9 @@ internal fn describe_edit(shown: Tree, edited: Tree) -> Text {
   lines
 }
 
-fn add_lines(edit lines: Text, prefix: Str, shown: Tree, edited: Tree, changes: Overlay) {
+fn add_lines(edit lines: Text, above: Str, shown: Tree, edited: Tree, changes: Overlay) {
   for key in changes.keys().sorted() {
-    path = prefix + tree.path_step(key)
+    path = tree.path_below(above, key)
     if not shown.has(key) {
       lines.add("+ {path}: {tree.render_line(edited[key])}\n")
     } else if not edited.has(key) {
@@ -24,7 +24,7 @@ fn add_lines(edit lines: Text, prefix: Str, shown: Tree, edited: Tree, changes: 
     } else if shown[key] is :group(was)
         and edited[key] is :group(now)
         and changes[key] is :merge(inner) {
-      add_lines(edit lines, "{path}.", was, now, inner)
+      add_lines(edit lines, path, was, now, inner)
     } else {
       lines.add("~ {path}: {tree.render_line(shown[key])} -> {tree.render_line(edited[key])}\n")
     }
@@ -61,16 +61,16 @@ internal fn describe_dropped(base: Tree, previous: Overlay, written: Overlay) ->
 
 fn add_dropped(
   edit paths: List<Text>,
-  prefix: Str,
+  above: Str,
   previous: Overlay,
   needed: Overlay,
   written: Overlay,
 ) {
   for key in previous.keys().sorted() {
-    path = prefix + tree.path_step(key)
+    path = tree.path_below(above, key)
     if not needed.has(key) and not written.has(key) { paths.push(path) }
     if previous[key] is :merge(inner) {
-      add_dropped(edit paths, "{path}.", inner, entries_in(needed, key), entries_in(written, key))
+      add_dropped(edit paths, path, inner, entries_in(needed, key), entries_in(written, key))
     }
   }
 }

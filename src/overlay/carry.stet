@@ -2,7 +2,7 @@
 // none stands for a key that isn't there.
 pub module
 
-import tree { Tree, Value }
+import tree { Tree, Value, path_below }
 import ./overlay { value_at }
 
 part carry_rules
@@ -95,10 +95,6 @@ fn keys_of_either(mine: Tree, theirs: Tree) -> Set<Text> {
   claim every key: Text { result.has(key) == (mine.has(key) or theirs.has(key)) }
 
   Set.of((mine.keys() + theirs.keys()).sorted())
-}
-
-fn path_below(path: Str, key: Str) -> Text {
-  if path.is_empty() { tree.path_step(key) } else { "{path}.{tree.path_step(key)}" }
 }
 
 fn carry_value(

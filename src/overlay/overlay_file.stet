@@ -18,6 +18,17 @@ pub fn render(overlay: Overlay) -> Text { tree.render(tree_of(overlay)) }
 pub fn first_new_marker(before: Tree, after: Tree) -> Text? {
   claim (result is not none) == gains_marker(:group(before), :group(after))
 
+  keys = try keys_around_new_marker(before, after)
+  var path = ""
+  for key in reverse keys { path = tree.path_below(path, key) }
+  path
+}
+
+// Returns that path's keys, from the innermost out. So the search spells no path but the one that
+// it finds.
+fn keys_around_new_marker(before: Tree, after: Tree) -> List<Text>? {
+  claim (result is not none) == gains_marker(:group(before), :group(after))
+
   sorted_keys = after.keys().sorted()
   prove every key, _ in after { sorted_keys.has(key) }
   for index, key in sorted_keys {
@@ -27,9 +38,11 @@ pub fn first_new_marker(before: Tree, after: Tree) -> Text? {
     }
 
     :group(now) = after[key] else continue
-    was = if before.get(key) is some(:group(keys)) { keys } else { no_keys }
-    if is_marker(now) and not is_marker(was) { return tree.path_step(key) }
-    if first_new_marker(was, now) is some(below) { return "{tree.path_step(key)}.{below}" }
+    was = if before.get(key) is some(:group(inner)) { inner } else { no_keys }
+    if is_marker(now) and not is_marker(was) { return [key] }
+    var keys = keys_around_new_marker(was, now) else continue
+    keys.push(key)
+    return keys
   }
 
   none

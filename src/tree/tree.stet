@@ -85,8 +85,15 @@ pub fn render_line(value: Value) -> Text {
 // Returns the key in quotes, which is safe to print.
 pub fn render_key(key: Str) -> Text { escape_unsafe(json.quote(key)) }
 
+// Returns the path of a key in the group at `path`, which is empty for the whole tree. Every path
+// that the user sees is built here, since they look for the same one in the summary, the list of
+// clashes and a refusal, and type it after --mine or --theirs.
+pub fn path_below(path: Str, key: Str) -> Text {
+  if path.is_empty() { path_step(key) } else { "{path}.{path_step(key)}" }
+}
+
 // Returns the key as it's spelled in a path, where quotes tell the key "a.b" from the key b in a.
-pub fn path_step(key: Str) -> Text {
+fn path_step(key: Str) -> Text {
   is_plain = not key.is_empty() and key.bytes.all(byte => plain_key_bytes.has(byte))
   if is_plain { key } else { render_key(key) }
 }
