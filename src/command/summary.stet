@@ -70,13 +70,9 @@ fn add_dropped(
     path = tree.path_below(above, key)
     if not needed.has(key) and not written.has(key) { paths.push(path) }
     if previous[key] is :merge(inner) {
-      add_dropped(edit paths, path, inner, entries_in(needed, key), entries_in(written, key))
+      needed_inside = overlay.entries_in(needed.get(key))
+      written_inside = overlay.entries_in(written.get(key))
+      add_dropped(edit paths, path, inner, needed_inside, written_inside)
     }
   }
-}
-
-const no_entries = Overlay()
-
-fn entries_in(entries: Overlay, key: Str) -> read Overlay {
-  if entries.get(key) is some(:merge(inner)) { inner } else { no_entries }
 }

@@ -114,11 +114,7 @@ fn carry_value(
   // If two of the three are equal, going through the keys gives the same as taking a side. So this
   // comes first, and saves comparing a deep tree again at each of its levels.
   if mine is some(:group(my_keys)) and theirs is some(:group(their_keys)) {
-    return :group(match start {
-      some(:group(start_keys)) =>
-        carry_keys(start_keys, my_keys, their_keys, path, choices, edit clashes)
-      else => carry_keys(Tree(), my_keys, their_keys, path, choices, edit clashes)
-    })
+    return :group(carry_keys(tree.keys_in(start), my_keys, their_keys, path, choices, edit clashes))
   }
 
   if mine == start { return theirs }

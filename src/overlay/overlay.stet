@@ -11,6 +11,13 @@ pub type Overlay = Map<Text, Change>
 // `set` holds a leaf's text. `merge` makes the key a group if it isn't one, and changes its keys.
 pub type Change = remove | set(Text) | merge(Overlay)
 
+const no_entries = Overlay()
+
+// Returns a merge's entries. This is for an overlay what `tree.keys_in` is for a tree.
+pub fn entries_in(change: read Change?) -> read Overlay {
+  if change is some(:merge(entries)) { entries } else { no_entries }
+}
+
 pub fn apply(base: Tree, overlay: Overlay) -> Tree {
   claim turns_into(:group(base), :merge(overlay), :group(result))
 
@@ -31,10 +38,7 @@ pub fn apply(base: Tree, overlay: Overlay) -> Tree {
     match change {
       :remove => {}
       :set(leaf) => merged[key] = :leaf(leaf)
-      :merge(inner) => merged[key] = match base.get(key) {
-        some(:group(below)) => :group(apply(below, inner))
-        else => :group(apply(Tree(), inner))
-      }
+      :merge(inner) => merged[key] = :group(apply(tree.keys_in(base.get(key)), inner))
     }
   }
 

@@ -7,7 +7,6 @@ import tree { Malformed, Tree, Value }
 import ./overlay { Change, Overlay, value_at }
 
 const marker_key = "$remove"
-const no_keys = Tree()
 
 pub fn parse(source: Str) -> Overlay fails Malformed { overlay_of(tree.parse(source)) }
 
@@ -38,7 +37,7 @@ fn keys_around_new_marker(before: Tree, after: Tree) -> List<Text>? {
     }
 
     :group(now) = after[key] else continue
-    was = if before.get(key) is some(:group(inner)) { inner } else { no_keys }
+    was = tree.keys_in(before.get(key))
     if is_marker(now) and not is_marker(was) { return [key] }
     var keys = keys_around_new_marker(was, now) else continue
     keys.push(key)

@@ -23,6 +23,13 @@ pub const replacement_character = "\u{fffd}"
 
 const plain_key_bytes = ascii_set_where(c => c is 'a'..='z' | 'A'..='Z' | '0'..='9' | '_' | '-')
 
+const no_keys = Tree()
+
+// Returns a group's keys. A leaf has none, and nor has a key that isn't there.
+pub fn keys_in(value: read Value?) -> read Tree {
+  if value is some(:group(keys)) { keys } else { no_keys }
+}
+
 pub fn parse(source: Str) -> Tree fails Malformed {
   // The library would refuse a repeated key without saying which it is.
   options = json.Options { max_depth: max_levels, allow_duplicates: true }
