@@ -1,10 +1,11 @@
-// Reads the files that the command line names.
+// Reads the base and the overlays that the command line names.
 import cli
 import file_changes { Snapshot }
 import io
 import overlay { Overlay }
 import tree { Malformed, Tree }
 import overlay/overlay_file
+import ./named_files { BadFile }
 
 part layer_rules
 
@@ -18,8 +19,6 @@ internal data Layers {
   stages: ProofOnly<List<Tree>>,
 }
 
-internal data BadFile { message: Text }
-
 internal fn read(base: cli.File, lower: [cli.File], top: cli.File) -> Layers fails BadFile {
   claim if succeeds { is_read_from(result, base, lower, top) }
 
@@ -32,16 +31,16 @@ internal fn read(base: cli.File, lower: [cli.File], top: cli.File) -> Layers fai
 }
 
 fn read_files(base_file: cli.File, lower: [cli.File], top: cli.File) -> Layers {
-  var base = parse_file(base_file, read_below(base_file, top), tree.parse)
+  var base = parse_below(base_file, top, tree.parse)
   spec var stages: List<Tree> = [base]
   for index, file in lower {
     invariant are_stages(stages, base_file, lower[..index]) and identical(base, stages[index])
 
-    base = overlay.apply(base, parse_file(file, read_below(file, top), overlay_file.parse))
+    base = overlay.apply(base, parse_below(file, top, overlay_file.parse))
     spec stages = stages + [base]
   }
 
-  refuse_special_file(top.path(), top.text())
+  named_files.refuse_special_file(top.path(), top.text())
   snapshot = file_changes.snapshot(top.path())
   top_overlay = if snapshot.bytes is some(bytes) {
     parse_file(top, bytes, overlay_file.parse)
@@ -52,22 +51,8 @@ fn read_files(base_file: cli.File, lower: [cli.File], top: cli.File) -> Layers {
   Layers { base, overlay: top_overlay, overlay_snapshot: snapshot, stages: proof_only(stages) }
 }
 
-fn read_below(file: cli.File, top: cli.File) -> List<u8> {
-  refuse_special_file(file.path(), file.text())
-
-  // Writing the overlay would change the base that it was derived for.
-  if io.is_same_file(file.path(), top.path()) {
-    fail BadFile { message: "{top.text()} can't be both the overlay and a file below it" }
-  }
-
-  io.read(file.path())
-}
-
-// Reading a pipe or a terminal may wait forever, and each file is read again after the edit.
-internal fn refuse_special_file(path: Path, name: Str) {
-  if io.stat(path) is some(found) and found.kind != :file {
-    fail BadFile { message: "{name} isn't a regular file" }
-  }
+fn parse_below<T: Owned>(file: cli.File, top: cli.File, parse: fn(Str) -> T fails Malformed) -> T {
+  parse_file(file, named_files.read(file.path(), file.text(), :below_overlay, top), parse)
 }
 
 fn parse_file<T: Owned>(file: cli.File, bytes: [u8], parse: fn(Str) -> T fails Malformed) -> T {

@@ -5,7 +5,8 @@ import settings
 import tree { Tree }
 import ./command_line { Options }
 import ./drafts
-import ./layers { BadFile }
+import ./layers
+import ./named_files { BadFile }
 
 internal data Resumed { text: Text, start_text: Text, start: Tree }
 
@@ -36,23 +37,15 @@ internal fn read(draft: cli.File, top: cli.File) -> Resumed fails BadFile {
 
 fn read_files(draft: Path, top: cli.File) -> Resumed {
   // As after the editor, a byte that isn't UTF-8 becomes U+FFFD, which can still be mended.
-  text = read_file(draft, top).utf8_lossy()
+  text = named_files.read(draft, draft.display(), :draft_or_start, top).utf8_lossy()
   path = given_start_path(draft)
-  start_text = read_file(path, top).into_text() else fail io.error(path, :not_utf8)
+  start_text = named_files.read(path, path.display(), :draft_or_start, top).into_text()
+    else fail io.error(path, :not_utf8)
   start = tree.parse(start_text) catch e {
     fail BadFile { message: "{path.display()} {e.message}" }
   }
 
   Resumed { text, start_text, start }
-}
-
-fn read_file(path: Path, top: cli.File) -> List<u8> {
-  layers.refuse_special_file(path, path.display())
-  if io.is_same_file(path, top.path()) {
-    fail BadFile { message: "{path.display()} can't be both the overlay and a draft or its start" }
-  }
-
-  io.read(path)
 }
 
 // No argument names the start, so `may read args` doesn't cover it. A path that's read inside

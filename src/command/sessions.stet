@@ -2,7 +2,8 @@
 import overlay
 import tree { Tree }
 import ./command_line { Options }
-import ./layers { BadFile, Layers }
+import ./layers { Layers }
+import ./named_files { BadFile }
 import ./resumed { Resumed }
 
 // `today` is the tree that the opened files give.
