@@ -1,4 +1,5 @@
-// edit-tree BASE [LOWER...] --overlay FILE
+// edit-tree BASE [LOWER...] --overlay FILE [--dry-run]
+//     [--resume DRAFT [--no-edit] [--mine PATH]... [--theirs PATH]...]
 import cli
 import command
 import file_changes
@@ -67,33 +68,7 @@ fn run_and_report(options: Options) -> u8 {
   0
 }
 
-// Finds the mistakes that std/cli lets through. It lets a flag be repeated, even with
-// `reject_repeats`, and it takes `-` or `-3` as a PATH, though not as a file.
-fn overlooked_mistake() -> Text? {
-  var is_dry_run = false, previous = ""
-  for argument in Env.args() {
-    if previous is "--mine" | "--theirs" and argument.starts_with("-") {
-      return "{previous}{cli.StopReason.value_starts_with_dash.behind}"
-    }
-
-    if argument[..] == "--" { break }
-    if argument[..] == "--dry-run" {
-      if is_dry_run { return "--dry-run was given twice" }
-      is_dry_run = true
-    }
-
-    previous = argument[..]
-  }
-
-  none
-}
-
 fn main() -> u8 {
-  options = cli.read<Options>("edit-tree", reject_repeats: true) catch e { return cli.report(e) }
-
-  if overlooked_mistake() is some(mistake) {
-    return cli.report(cli.invalid("edit-tree", system.unquoted_line(mistake)))
-  }
-
+  options = command_line.read() catch e { return cli.report(e) }
   stopping.cancel_on_signal(() => run_and_report(options))
 }

@@ -1,9 +1,11 @@
-// What the command line may say.
+// Reads the command line, and has all of its rules.
 pub module
 
 import cli
+import settings
 import system
 import overlay/carry
+import ./drafts
 
 // Opens BASE in your editor, merged with each LOWER overlay in order and then the --overlay. Then
 // rewrites that last one as the smallest overlay that gives the tree you saved.
@@ -28,6 +30,57 @@ pub Options is cli.Cli {
   resume as "--resume DRAFT",
   mine as "--mine PATH",
   theirs as "--theirs PATH"
+}
+
+// The argument at this position breaks a rule that std/cli doesn't check.
+data Mistake { position: Int, message: Text }
+
+pub fn read() -> Options fails cli.Error {
+  options = cli.read<Options>("edit-tree", reject_repeats: true)
+
+  // Whatever comes after the first `--` is a file's name.
+  var arguments: List<Text> = Env.args().map(argument => argument[..])
+  if arguments.find("--") is some(end) { arguments.truncate(end + 1) }
+
+  mistakes = [dashed_path(arguments), second_dry_run(arguments)].filter_map(found => found)
+  if mistakes.min_by(mistake => mistake.position) is some(first) {
+    fail cli.invalid("edit-tree", system.unquoted_line(first.message))
+  }
+
+  options
+}
+
+// std/cli takes `-` or `-3` as a PATH, though not as a file.
+fn dashed_path(arguments: [Text]) -> Mistake? {
+  for position in 1..arguments.size {
+    option = arguments[position - 1]
+    if option is "--mine" | "--theirs" and arguments[position].starts_with("-") {
+      message = "{option}{cli.StopReason.value_starts_with_dash.behind}"
+      return Mistake { position, message }
+    }
+  }
+
+  none
+}
+
+// std/cli lets a flag be repeated, even with `reject_repeats`.
+fn second_dry_run(arguments: [Text]) -> Mistake? {
+  after_first = (try arguments.find("--dry-run")) + 1
+  gap = try arguments[after_first..].find("--dry-run")
+  Mistake { position: after_first + gap, message: "--dry-run was given twice" }
+}
+
+// Returns the path of the start beside the draft that --resume names.
+//
+// No argument names that file, so `may read args` in package.stet doesn't cover it.
+// `may read config` covers a path that's made inside `settings.load`, which saves allowing every
+// file. But nothing can be passed in there, so this has to take the draft from the command line
+// again.
+internal fn resumed_start_path() -> Path? {
+  settings.load(() => {
+    options = cli.given<Options>() catch _ { return none }
+    Path.read("{(try options.resume).text()}{drafts.start_ending}")
+  })
 }
 
 internal fn Options.choices(self) -> carry.Choices {

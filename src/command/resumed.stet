@@ -1,9 +1,8 @@
 // Reads the draft that --resume names, and its start.
 import cli
 import io
-import settings
 import tree { Tree }
-import ./command_line { Options }
+import ./command_line
 import ./drafts
 import ./layers
 import ./named_files { BadFile }
@@ -21,7 +20,7 @@ internal fn read(draft: cli.File, top: cli.File) -> Resumed fails BadFile {
     tree.parse(result.start_text) returns parsed
       and identical(parsed, result.start)
       and any io.read(path, _) returned bytes {
-        given_start_path returned path and bytes == result.start_text.bytes
+        command_line.resumed_start_path returned some(path) and bytes == result.start_text.bytes
       }
   }
 
@@ -38,7 +37,10 @@ internal fn read(draft: cli.File, top: cli.File) -> Resumed fails BadFile {
 fn read_files(draft: Path, top: cli.File) -> Resumed {
   // As after the editor, a byte that isn't UTF-8 becomes U+FFFD, which can still be mended.
   text = named_files.read(draft, draft.display(), :draft_or_start, top).utf8_lossy()
-  path = given_start_path(draft)
+  path = command_line.resumed_start_path() else fail BadFile {
+    message: "can't work out the path of {draft.display()}{drafts.start_ending}",
+  }
+
   start_text = named_files.read(path, path.display(), :draft_or_start, top).into_text()
     else fail io.error(path, :not_utf8)
   start = tree.parse(start_text) catch e {
@@ -46,16 +48,4 @@ fn read_files(draft: Path, top: cli.File) -> Resumed {
   }
 
   Resumed { text, start_text, start }
-}
-
-// No argument names the start, so `may read args` doesn't cover it. A path that's read inside
-// `settings.load` is covered by `may read config`, which saves allowing every file.
-fn given_start_path(draft: Path) -> Path {
-  settings.load(() => {
-    options = cli.given<Options>() catch _ { return none }
-    Path.read("{(try options.resume).text()}{drafts.start_ending}")
-  })
-    else fail BadFile {
-      message: "can't work out the path of {draft.display()}{drafts.start_ending}",
-    }
 }

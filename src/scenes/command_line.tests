@@ -60,6 +60,14 @@ test "a forgotten PATH doesn't turn a dry run into a real one" with scenarios {
   })
 }
 
+test "of a dashed PATH and a second --dry-run, the earlier is reported" with scenarios {
+  with_draft(base: `{}`, start: `{}`, draft: `{}`, () => {
+    expect run_command("{resume_as_is} --dry-run --mine -3 --dry-run") == lacks_path("--mine")
+    expect run_command("{resume_as_is} --dry-run --dry-run --mine -3")
+      == not_started("--dry-run was given twice (see --help)")
+  })
+}
+
 test "a PATH that begins with a dash is joined to its option" with scenarios {
   (base, start, draft) = (`{"-x": 3, "a": 1}`, `{"-x": 1, "a": 1}`, `{"-x": 2, "a": 2}`)
   with_draft(base, start, draft, () => {
