@@ -4,22 +4,12 @@ import json
 import os
 import select
 import signal
-import subprocess
 from pathlib import Path
+
+from harness import PATIENCE_SECONDS, draft_after, run, split_at_draft, start
 
 # An overlay that's already right, so its summary is one line, and that's far more than a pipe holds.
 OVERLAY = json.dumps({f"k{n}": n for n in range(100_000)})
-KEPT = "Use --resume to carry on. Your draft is kept in "
-
-
-def start(overlay="site/overlay.json", editor="true"):
-    return subprocess.Popen(
-        [os.environ["PROGRAM"], "base.json", "-o", overlay, "--dry-run"],
-        env={**os.environ, "VISUAL": editor, "TMPDIR": os.path.abspath("drafts")},
-        stdout=subprocess.PIPE,
-        stderr=subprocess.PIPE,
-        text=True,
-    )
 
 
 def identities():
@@ -27,8 +17,12 @@ def identities():
     return [(s.st_ino, s.st_ctime_ns) for s in map(os.stat, ["site", "site/overlay.json"])]
 
 
+def start_dry_run():
+    return start("true", "--dry-run", overlay="site/overlay.json")
+
+
 def start_printing():
-    program = start()
+    program = start_dry_run()
     assert program.stdout.readline() == "No changes.\n"
     assert program.stdout.read(1) == "{"
     return program
@@ -37,7 +31,7 @@ def start_printing():
 def start_paused_after_summary():
     """Catches a run as it reads the files again. On a busy machine, that may take a few tries."""
     for _ in range(20):
-        program = start()
+        program = start_dry_run()
         summary = os.read(program.stdout.fileno(), len("No changes.\n"))
         program.send_signal(signal.SIGSTOP)
         os.waitpid(program.pid, os.WUNTRACED)
@@ -50,13 +44,11 @@ def start_paused_after_summary():
 
 
 def expect_draft(program, code, reason):
-    assert program.wait(timeout=60) == code, (program.returncode, program.stderr.read())
-    message, _, draft = program.stderr.read().partition(KEPT)
-    assert message == f"edit-tree: {reason}. ", message
-    assert json.loads(Path(draft.removesuffix("\n")).read_text()) == json.loads(OVERLAY), draft
+    assert program.wait(PATIENCE_SECONDS) == code, (program.returncode, program.stderr.read())
+    draft = draft_after(program.stderr.read(), reason)
+    assert json.loads(draft.read_text()) == json.loads(OVERLAY), draft
 
 
-os.mkdir("drafts")
 os.mkdir("site")
 Path("base.json").write_text("{}")
 Path("site/overlay.json").write_text(OVERLAY)
@@ -64,8 +56,8 @@ os.chmod("site/overlay.json", 0o444)
 before = identities()
 
 # A read-only overlay is printed, and with nothing changed, no temporary file is left.
-with start() as program:
-    assert program.communicate(timeout=60) == (
+with start_dry_run() as program:
+    assert program.communicate(timeout=PATIENCE_SECONDS) == (
         f"No changes.\n{OVERLAY}\n",
         "Would write site/overlay.json.\n",
     )
@@ -73,11 +65,11 @@ assert program.returncode == 0 and os.listdir("drafts") == []
 
 # A missing folder isn't made, and what was typed is kept.
 Path("edited.json").write_text('{"a": 1}')
-with start("new/overlay.json", "cp edited.json") as program:
-    output, message = program.communicate(timeout=60)
-assert program.returncode == 0 and output == '+ a: 1\n{\n  "a": 1\n}\n', message
-draft = message.removeprefix(f"Would write new/overlay.json.\n{KEPT}").strip()
-assert Path(draft).read_text() == '{"a": 1}' and not Path("new").exists()
+result = run("cp edited.json", "--dry-run", overlay="new/overlay.json")
+assert result.returncode == 0 and result.stdout == '+ a: 1\n{\n  "a": 1\n}\n', result.stderr
+message, draft = split_at_draft(result.stderr)
+assert message == "Would write new/overlay.json.\n", message
+assert draft.read_text() == '{"a": 1}' and not Path("new").exists()
 
 # The reader leaves partway through the overlay, as `| head` does.
 with start_printing() as program:

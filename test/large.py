@@ -1,9 +1,9 @@
 #!/usr/bin/env python3
 """Runs the built program on a wide tree, and on the deepest that it can read."""
 import json
-import os
-import subprocess
 from pathlib import Path
+
+from harness import run, split_at_draft
 
 MARKER = {"$remove": True}
 MAX_LEVELS = 10_000
@@ -15,13 +15,7 @@ def edit(base, edited, *options, overlay=None):
     Path("overlay.json").unlink(missing_ok=True)
     if overlay:
         Path("overlay.json").write_text(overlay)
-    return subprocess.run(
-        [os.environ["PROGRAM"], "base.json", "-o", "overlay.json", *options],
-        env={**os.environ, "VISUAL": "cp edited.json", "TMPDIR": os.getcwd()},
-        capture_output=True,
-        text=True,
-        timeout=60,
-    )
+    return run("cp edited.json", *options)
 
 
 def resume(start, mine, theirs, *options):
@@ -81,7 +75,7 @@ assert result.stdout.endswith("\n  " + "a." * (MAX_LEVELS - 1) + "y\n")
 result = edit(deepest, nested(MAX_LEVELS, json.dumps(MARKER)))
 assert result.returncode == 1 and result.stdout == "", result.stderr
 assert " at " + "a." * (MAX_LEVELS - 2) + "a, " in result.stderr, result.stderr
-assert Path(result.stderr.partition("Your draft is kept in ")[2].strip()).exists()
+assert split_at_draft(result.stderr)[1].exists()
 
 # A marker takes one more level than its key, so this overlay couldn't be read back.
 result = edit(deepest, nested(MAX_LEVELS, '{"x":1}'))
@@ -89,4 +83,4 @@ assert result.returncode == 1 and "doesn't read back" in result.stderr, result.s
 assert not Path("overlay.json").exists()
 
 result = edit("{}", nested(MAX_LEVELS + 1, "{}"))
-assert result.returncode == 1 and "Your draft is kept" in result.stderr, result.stderr
+assert result.returncode == 1 and split_at_draft(result.stderr)[1].exists(), result.stderr

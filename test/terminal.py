@@ -8,7 +8,8 @@ import signal
 import sys
 from pathlib import Path
 
-PATIENCE_SECONDS = 60
+from harness import PATIENCE_SECONDS, command, environment, split_at_draft
+
 CTRL_C = b"\x03"
 
 # Saves an edit, and then does what the next key says. Opening /dev/tty takes a controlling
@@ -45,11 +46,8 @@ class Session:
             if output:
                 os.dup2(output.fileno(), 1)
             editor = f"{sys.executable} editor.py {on_ctrl_c}"
-            os.execve(
-                os.environ["PROGRAM"],
-                ["edit-tree", "base.json", "-o", "overlay.json", *options],
-                {**os.environ, "VISUAL": editor, "TMPDIR": os.path.abspath("drafts")},
-            )
+            arguments = command(*options)
+            os.execve(arguments[0], arguments, environment(editor))
         self.wait_for("[saved]")
 
     def read_more(self):
@@ -88,10 +86,9 @@ class Session:
 
     def expect_draft(self, code, preceded_by):
         assert self.finish() == code, self.screen
-        message = f"{preceded_by}Use --resume to carry on. Your draft is kept in "
-        _, found, path = self.screen.partition(message)
-        assert found, self.screen
-        expect_only_draft(Path(path.strip()))
+        before, draft = split_at_draft(self.screen.strip())
+        assert before.endswith(preceded_by), self.screen
+        expect_only_draft(draft)
 
 
 def expect_only_draft(draft):
@@ -108,7 +105,6 @@ def expect_only_draft(draft):
 
 Path("editor.py").write_text(EDITOR)
 Path("base.json").write_text('{"a": 1}')
-os.mkdir("drafts")
 
 # The editor has the screen and the keyboard.
 session = Session()
