@@ -186,6 +186,6 @@ fn edit_and_finish(options: Options, session: Session) {
 }
 
 fn finish(options: Options, session: Session, text: Str) fails Refusal {
-  proposal = proposals.for_edit(session, text, options.choices())
+  proposal = proposals.for_edit(options, session, text)
   delivery.deliver(options, session.opened, proposal)
 }

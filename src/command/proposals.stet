@@ -6,6 +6,7 @@ import tree { Tree }
 import overlay/carry
 import overlay/overlay_file
 import overlay/reproduction
+import ./command_line { Options }
 import ./failures { Refusal }
 import ./layers { Layers }
 import ./sessions { Session }
@@ -14,11 +15,11 @@ import ./summary
 // An overlay that has passed the reproduction check, and what to tell the user about it.
 internal data Proposal { overlay_text: Text, summary: Text }
 
-internal fn for_edit(session: Session, text: Str, choices: carry.Choices) -> Proposal {
+internal fn for_edit(options: Options, session: Session, text: Str) -> Proposal {
   mine = parse_edit(text)
   edited = match session.origin {
     :fresh(_) => mine
-    :resumed(earlier) => carry_changes(earlier.start, mine, session.today, choices)
+    :resumed(earlier) => carry_changes(earlier.start, mine, session.today, options.choices())
   }
 
   refuse_typed_marker(session.today, edited)
