@@ -9,10 +9,13 @@ import ./stopping
 // Overlays are shared with a team, so only the user's umask limits who can read a new one.
 const new_overlay_mode = 0o666
 
-internal fn deliver(options: Options, opened: Layers, proposal: Proposal) {
+internal fn deliver(options: Options, opened: Layers, take proposal: Proposal) {
   io.write_stdout(proposal.summary) catch e {
     fail Refusal { reason: "can't show the summary: {e.unquoted()}" }
   }
+
+  // It may be large, and reading the files again takes a lot of memory too.
+  drop(take proposal.summary)
 
   refuse_if_files_changed(options, opened)
   if options.dry_run {
