@@ -39,14 +39,14 @@ def run(editor, *options, overlay="overlay.json"):
 
 
 def split_at_draft(message):
-    """Expects a message that ends by naming a draft, and returns what's before that, and the draft."""
+    """Expects a message that ends by naming a draft. Returns the text before, and the draft."""
     before, found, path = message.partition("Use --resume to carry on. Your draft is kept in ")
     assert found, message
     return before, Path(path.removesuffix("\n"))
 
 
 def draft_after(message, reason):
-    """Expects the message of a run that failed for this reason, and returns the draft that it names."""
+    """Expects the message of a run that failed for this reason, and returns its draft."""
     before, draft = split_at_draft(message)
     assert before == f"edit-tree: {reason}. ", message
     return draft

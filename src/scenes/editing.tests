@@ -94,7 +94,8 @@ test "an empty group stays, whether it's emptied, new or made by a needless mark
     expect run_command("{resume_as_is} --dry-run") == previewed(
       "- log.file: \"f\"\n- log.level: 1\n+ tls: \{}\n"
         + "Dropping 1 overlay entry that had no effect.\n  cache.ttl\n"
-        + "\{\n  \"cache\": \{},\n  \"log\": \{\n    \"file\": \{\n      \"$remove\": true\n    },\n"
+        + "\{\n  \"cache\": \{},\n  \"log\": \{\n"
+        + "    \"file\": \{\n      \"$remove\": true\n    },\n"
         + "    \"level\": \{\n      \"$remove\": true\n    }\n  },\n  \"tls\": \{}\n}\n"
     )
     expect read_file("machine.json") == previous
